@@ -1,0 +1,73 @@
+// Decides whether a refused inquiry could have been taken, and how.
+import ./calendar { Calendar, Stay, is_fair }
+import ./dates { Span }
+import ./house { Minimum, Minimums, RoomType, Source }
+import ./search { Plan }
+
+pub data Inquiry { guest: Text, room_type: RoomType, span: Span, source: Source }
+
+pub type Verdict =
+  | fits(Plan)
+  | too_short(Minimum)
+  | full(nights: List<Int>)
+  | held_by(stays: List<Size>)
+  | cut_by_closures
+
+// The list price of the whole stay, in euros.
+pub fn Inquiry.worth(self) -> Int { house.price_of_span(@room_type, @span) }
+
+pub fn judge(calendar: Calendar, minimums: Minimums, inquiry: Inquiry) -> Verdict {
+  // Every plan that's proposed is fair to the guests, and leaves the right kind of room free.
+  claim if result is :fits(plan) {
+    calendar.shuffled(plan.moves) is some(after)
+      and is_fair(calendar, after)
+      and after.is_free(plan.room, inquiry.span)
+      and plan.room.room_type == inquiry.room_type
+  }
+
+  claim (result is :too_short(_)) == (inquiry.span.size() < minimums.on(inquiry.span.first))
+
+  minimum = minimums.on(inquiry.span.first)
+  if inquiry.span.size() < minimum { return :too_short(minimum) }
+  full = full_nights(calendar, inquiry)
+  if not full.is_empty() { return :full(full) }
+
+  plan =
+    search.cheapest_plan(calendar, inquiry.room_type, inquiry.span) else return :cut_by_closures
+  holders = plan.moves.map(move => move.stay).filter(stay => calendar.stays[stay].chose_room)
+  if not holders.is_empty() { return :held_by(holders) }
+  if admit(calendar, inquiry, plan) is none { panic("the search's plan breaks a rule") }
+  :fits(plan)
+}
+
+// Returns the calendar with the plan carried out and the inquirer booked in, or none if that would
+// break a rule.
+pub fn admit(calendar: Calendar, inquiry: Inquiry, plan: Plan) -> Calendar? {
+  claim if result is some(booked) {
+    calendar.shuffled(plan.moves) is some(after)
+      and is_fair(calendar, after)
+      and booked.stays == after.stays + [stay_for(inquiry, plan)]
+      and booked.closures == calendar.closures
+      and plan.room.room_type == inquiry.room_type
+  }
+
+  if plan.room.room_type != inquiry.room_type { return none }
+  var after = try calendar.shuffled(plan.moves)
+  if after.book(stay_for(inquiry, plan)) { after } else { none }
+}
+
+fn stay_for(inquiry: Inquiry, plan: Plan) -> Stay {
+  Stay { guest: inquiry.guest, room: plan.room, span: inquiry.span, source: inquiry.source }
+}
+
+// The wanted nights on which every room of the type is sold or closed.
+fn full_nights(calendar: Calendar, inquiry: Inquiry) -> List<Int> {
+  rooms = inquiry.room_type.rooms()
+  var full = List<Int>()
+  for night in inquiry.span.first..inquiry.span.end {
+    span = Span { first: night, end: night + 1 }
+    if not rooms.any(room => calendar.is_free(room, span)) { full.push(night) }
+  }
+
+  full
+}
