@@ -1,0 +1,38 @@
+// Gives each gap its one cause.
+import ./calendar { Calendar }
+import ./dates { Span }
+import ./house { Minimums, Room, Source }
+import ./swaps { Swap }
+
+pub table Cause | label: Str         | meaning: Str {
+  minimum       | "Minimum stays"    | "Only the house's own rule kept these nights off sale."
+  source        | "Booking sources"  | "An agency or tour booking left a single night beside it."
+  assignment    | "Room assignments" | "A swap between equivalent rooms would have closed the gap."
+}
+
+pub data Gap {
+  room: Room,
+  span: Span,
+  // This is the later booked of the stays on either side. There's none between two closures.
+  left_by: Size?,
+  source: Source?,
+  swap: Swap?,
+}
+
+pub fn Gap.examine(calendar: Calendar, minimums: Minimums, room: Room, span: Span) -> Gap {
+  left_by = swaps.neighbors(calendar, room, span).max()
+  source = left_by.map(stay => calendar.stays[stay].source)
+  Gap { room, span, left_by, source, swap: swaps.closing_swap(calendar, minimums, room, span) }
+}
+
+// A swap comes first, since it costs nothing. Two nights or more could have been sold under a
+// gentler minimum, whoever left them. A single night is blamed on its source only if the house had
+// no say in that booking's dates.
+pub fn Gap.cause(self) -> Cause {
+  if @swap is not none { return :assignment }
+  is_outside = @source?.is_outside else false
+  if @span.size() == 1 and is_outside { :source } else { :minimum }
+}
+
+// The list price of the gap's nights, in euros.
+pub fn Gap.worth(self) -> Int { house.price_of_span(@room.room_type, @span) }

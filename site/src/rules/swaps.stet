@@ -1,0 +1,85 @@
+// Looks for a swap between two equivalent rooms that would have closed a gap.
+import ./calendar { Calendar, Move, is_fair }
+import ./dates { Span }
+import ./house { Minimums, Room }
+import ./nights { State, states_of }
+
+// A gap isn't called avoidable if closing it would have taken more moves than this.
+pub const most_moves = 6
+
+// `nights_freed` is how many fewer nights are stranded in the two rooms together.
+pub data Swap { moves: List<Move>, nights_freed: Int }
+
+// Returns the smallest swap that closes the gap, and doesn't just strand its nights somewhere else.
+pub fn closing_swap(calendar: Calendar, minimums: Minimums, room: Room, gap: Span) -> Swap? {
+  claim if result is some(swap) {
+    calendar.shuffled(swap.moves) is some(after) and is_fair(calendar, after)
+  }
+
+  var best: Swap? = none
+  for moves in candidates(calendar, room, gap) {
+    after = calendar.shuffled(moves) else continue
+    if states_of(after, minimums, room)[gap.first..gap.end].has(:stranded) { continue }
+    rooms = [room, moves[0].to]
+    nights_freed = stranded_in(calendar, minimums, rooms) - stranded_in(after, minimums, rooms)
+    if nights_freed < gap.size() { continue }
+    best = Swap { moves, nights_freed }
+    break
+  }
+
+  best
+}
+
+// The stays that touch a gap on either side, in the order in which they were booked. A gap's last
+// nights may be open for sale if the minimum falls partway through, and those are looked past.
+pub fn neighbors(calendar: Calendar, room: Room, gap: Span) -> List<Size> {
+  var found = List<Size>()
+  for i, stay in calendar.stays {
+    if stay.room != room { continue }
+    between = Span.starting(gap.first, stay.span.first - gap.first)
+    is_next =
+      between is some(span) and span.size() < house.longest_minimum and calendar.is_free(room, span)
+    if stay.span.end == gap.first or is_next { found.push(i) }
+  }
+
+  found
+}
+
+// Each candidate begins by moving one of the gap's neighbors. The smallest come first.
+fn candidates(calendar: Calendar, room: Room, gap: Span) -> List<List<Move>> {
+  var found = List<List<Move>>()
+  for stay in neighbors(calendar, room, gap) {
+    for other in room.room_type.rooms() {
+      if other != room and knock_on_moves(calendar, stay, other) is some(moves) {
+        found.push(moves)
+      }
+    }
+  }
+
+  found.sorted_by(moves => moves.size)
+}
+
+// Moves one guest. Whoever is in their way goes to the room that they left, and so on.
+fn knock_on_moves(calendar: Calendar, first: Size, to: Room) -> List<Move>? {
+  var moves: List<Move> = [Move { stay: first, to }]
+  var done = 0
+  while done < moves.size {
+    move = copy moves[done]
+    mover = calendar.stays[move.stay]
+    if mover.chose_room or moves.size > most_moves { return none }
+    for i, stay in calendar.stays {
+      is_in_the_way = stay.room == move.to and stay.span.overlaps(mover.span)
+      if is_in_the_way and not moves.any(it => it.stay == i) {
+        moves.push(Move { stay: i, to: mover.room })
+      }
+    }
+
+    done += 1
+  }
+
+  moves
+}
+
+fn stranded_in(calendar: Calendar, minimums: Minimums, rooms: [Room]) -> Int {
+  rooms.sum(room => states_of(calendar, minimums, room).count(state => state == State.stranded))
+}
