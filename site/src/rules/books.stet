@@ -1,0 +1,28 @@
+// All that the page knows about a year. Everything that it shows is worked out from this.
+import ./calendar { Calendar, Move, is_fair }
+import ./house { Minimums }
+import ./inquiries { Inquiry }
+import ./search { Plan }
+
+pub data Books { calendar: Calendar, refused: List<Inquiry>, minimums: Minimums = Minimums {} }
+
+// Carries out a plan for the refused inquiry at this position. It returns none if the plan doesn't
+// work on these books.
+pub fn Books.admitting(self, position: Size, plan: Plan) -> Books? {
+  claim if result is some(after) {
+    position < @refused.size
+      and inquiries.admit(@calendar, @refused[position], plan) == after.calendar
+      and after.refused == @refused[..position] + @refused[position + 1..]
+  }
+
+  calendar = try inquiries.admit(@calendar, try @refused.get(position), plan)
+  var refused = copy @refused
+  _ = refused.remove(position)
+  Books { calendar, refused, minimums: @minimums }
+}
+
+pub fn Books.shuffled(self, moves: [Move]) -> Books? {
+  claim if result is some(after) { is_fair(@calendar, after.calendar) }
+
+  Books { ..self, calendar: try @calendar.shuffled(moves) }
+}

@@ -1,0 +1,16 @@
+import ./inquiries { judge }
+
+test "a seed always gives the same year, and another seed gives another" {
+  expect year(1) == year(1) and year(1) != year(2)
+}
+
+test "every stay meets the minimum, and no inquiry was refused while a room was free" {
+  for seed in 1..=5 {
+    Books { calendar, refused, minimums } = year(seed)
+    expect calendar.stays.size > 400 and refused.size > 40
+    expect calendar.stays.all(stay => stay.span.size() >= minimums.on(stay.span.first))
+    for inquiry in refused {
+      if judge(calendar, minimums, inquiry) is :fits(plan) { expect not plan.moves.is_empty() }
+    }
+  }
+}
