@@ -1,10 +1,12 @@
 // All that the page knows about a year. Everything that it shows is worked out from this.
+import json { Json }
 import ./calendar { Calendar, Move, is_fair }
 import ./house { Minimums }
 import ./inquiries { Inquiry }
 import ./search { Plan }
 
 pub data Books { calendar: Calendar, refused: List<Inquiry>, minimums: Minimums = Minimums {} }
+pub Books is Json
 
 // Carries out a plan for the refused inquiry at this position. It returns none if the plan doesn't
 // work on these books.

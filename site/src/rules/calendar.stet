@@ -1,5 +1,6 @@
 // Who has which room on which nights. A Calendar can only be changed by the functions here, so its
 // claims hold for every calendar on the page.
+import json { Json }
 import ./dates { Span }
 import ./house { Room, Source }
 
@@ -15,6 +16,8 @@ pub data Move { stay: Size, to: Room }
 pub type Calendar { pub readonly stays: List<Stay>, pub readonly closures: List<Closure> }
   claim is_never_double_booked(@stays)
   claim every stay in @stays { not is_closed(@closures, stay.room, stay.span) }
+
+pub Calendar is Json
 
 spec fn is_never_double_booked(stays: [Stay]) -> Bool {
   every i, a in stays {

@@ -1,0 +1,55 @@
+// A year that's small enough for the page tests to work out its figures by hand.
+import json
+import test_tabs { BrowserTab, open_blank_tab }
+import ./rules/books { Books }
+import ./rules/dates { Span }
+import ./rules/house { RoomType }
+import ./rules/inquiries { Inquiry }
+import ./rules/sketch { sketch }
+
+// The picture runs from Monday, February 23, to Sunday, March 8. Spring begins on its seventh
+// night, when the minimum goes from two nights to three, and prices rise by 20 euros.
+const first = 53
+
+// It has three gaps:
+// - Fern on Wednesday, February 25, for 80 euros. Moving b to Clover would have closed it.
+// - Tern on Friday, February 27, for 125 euros, which an agency left.
+// - Hayloft on March 1 and 2, a Sunday and a Monday, for 160 euros each, left by phone.
+const rows: [Str] = [
+  "AA.bb....cccCC",
+  "DDD...........",
+  "",
+  "",
+  "EEEE.XX.......",
+  "",
+  "",
+  "ffffff..ggg...",
+]
+
+fn inquiry(guest: Str, room_type: RoomType, from: Int, to: Int) -> Inquiry {
+  Inquiry {
+    guest,
+    room_type,
+    span: Span { first: first + from, end: first + to },
+    source: :website,
+  }
+}
+
+pub fn sample_books() -> Books {
+  refused: List<Inquiry> = [
+    inquiry("Weeks", :garden, 2, 9),
+    inquiry("Brief", :loft, 6, 8),
+    inquiry("Late", :sea, 5, 9),
+  ]
+
+  Books { calendar: sketch(rows, first: first), refused }
+}
+
+pub fn open_books(books: Books) -> BrowserTab {
+  tab = open_blank_tab()
+  tab.store(:local, "books", json.encode(books))
+  tab.visit("/")
+  tab
+}
+
+pub fn open_sample() -> BrowserTab { open_books(sample_books()) }
