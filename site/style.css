@@ -8,12 +8,18 @@
   --night-muted: #b4bddf;
   --paper: light-dark(#f6f3ec, #11131c);
   --panel: light-dark(#fff, #1b1e2b);
+  --sold: light-dark(#d8def2, #343d63);
+  --sold-ink: light-dark(#2c3663, #d5dcf7);
+  --closed: repeating-linear-gradient(135deg, #8884 0 2px, #8881 2px 6px);
+  --minimum: #f4b63f;
+  --source: #f77f9f;
+  --assignment: #3cc7b4;
 }
 
 /* A cause has the same color wherever it's drawn. */
-[data-cause="minimum"] { --cause: #f4b63f; }
-[data-cause="source"] { --cause: #f77f9f; }
-[data-cause="assignment"] { --cause: #3cc7b4; }
+[data-cause="minimum"] { --cause: var(--minimum); }
+[data-cause="source"] { --cause: var(--source); }
+[data-cause="assignment"] { --cause: var(--assignment); }
 
 body { background: var(--paper); }
 
@@ -22,6 +28,7 @@ body { background: var(--paper); }
 main.page-width { display: grid; grid-template-columns: minmax(0, 1fr); gap: 10px; padding-block: 14px 32px; }
 
 .night {
+  color-scheme: dark;
   padding-bottom: 20px;
   background: radial-gradient(900px 300px at 8% 0, #2f3c78, transparent), var(--night);
   color: white;

@@ -5,9 +5,10 @@ import ./rules/dates
 import ./rules/house { Room }
 import ./views/charts { Charts, Picks }
 import ./views/headline { Headline }
+import ./views/room_calendar { RoomCalendar }
 
 view Page() {
-  <div class="night dark">
+  <div class="night">
     <header class="page-width masthead">
       <Icon name={icons.moon_star}/>
       <hgroup>
@@ -20,6 +21,7 @@ view Page() {
   <main class="page-width">
     <Charts/>
     <Picks/>
+    <RoomCalendar/>
   </main>
   <tooltips.Tooltips/>
 }

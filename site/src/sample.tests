@@ -1,6 +1,6 @@
 // A year that's small enough for the page tests to work out its figures by hand.
 import json
-import test_tabs { BrowserTab, open_blank_tab }
+import test_tabs { BrowserTab, css, open_blank_tab }
 import ./rules/books { Books }
 import ./rules/dates { Span }
 import ./rules/house { RoomType }
@@ -53,3 +53,19 @@ pub fn open_books(books: Books) -> BrowserTab {
 }
 
 pub fn open_sample() -> BrowserTab { open_books(sample_books()) }
+
+// Reads a length in pixels from an element's style.
+fn pixels(tab: BrowserTab, target: Str, property: Str) -> Int {
+  style = tab.attribute(target, "style") else ""
+  (_, some(rest)) = style.cut_text("{property}:") else panic("it has no {property}")
+  rest.cut('p').0.trim().to_int() else panic("that isn't a whole number of pixels")
+}
+
+// Reads back the name of the calendar's row at this height.
+pub fn row_at(tab: BrowserTab, y: Int) -> Text { tab.texts(css(".names div"))[y / 27] }
+
+// Reads back a block's row, and its nights as they're counted in the sample's picture.
+pub fn drawn(tab: BrowserTab, block: Str) -> Text {
+  from = pixels(tab, block, "left") / 28 - first
+  "{row_at(tab, pixels(tab, block, "top"))} {from}..{from + pixels(tab, block, "width") / 28}"
+}

@@ -63,3 +63,11 @@ pub fn date_of(day: Int) -> time.Date { new_year.plus_days(day) else panic("that
 
 // This is outside the range of a Night if the date is in another year.
 pub fn day_of(date: time.Date) -> Int { time.days_between(new_year, date) }
+
+// Returns the nights of each month.
+pub fn months() -> List<Span> {
+  List.filled_by(12, i => {
+    first = day_of(time.Date { year, month: i + 1, day: 1 })
+    Span { first, end: first + time.days_in_month(year, i + 1) }
+  })
+}

@@ -4,10 +4,10 @@ import ./dates { Night, Span, nights_in_year }
 import ./house { Minimums, Room }
 
 pub table State | label: Str {
-  sold          | "Sold"
-  closed        | "Closed"
-  stranded      | "Stranded"
-  open          | "Open for sale"
+  sold          | "sold"
+  closed        | "closed"
+  stranded      | "stranded"
+  open          | "open for sale"
 }
 
 spec fn is_sold(calendar: Calendar, room: Room, night: Int) -> Bool {

@@ -1,7 +1,9 @@
 // What the person has chosen to look at.
+import ../rules/dates
 import ../rules/filters { Filter, Pick }
 import ../rules/survey { losses_in }
 import ./ledger
+import ./viewport
 
 pub var filter = Filter {}
 
@@ -11,6 +13,16 @@ pub live losses = ledger.losses.filter(loss => @filter.shows_loss(loss))
 pub live gaps =
   ledger.findings.gaps.filter(gap => { losses_in(gap).any(loss => @filter.shows_loss(loss)) })
 
-pub fn toggle(pick: Pick) { @filter.toggle(pick) }
+pub fn toggle(pick: Pick) {
+  @filter.toggle(pick)
+  if pick is :season(_) { show_worst_month() }
+}
+
+// Scrolls the calendar to the month that has the most money stranded, of those in view.
+pub fn show_worst_month() {
+  in_view = dates.months().filter(month => @filter.allows(:season(dates.season_of(month.first))))
+  worst = in_view.max_by(month => @losses.filter(it => month.has(it.night)).sum(it => it.euros()))
+  if worst is some(month) { viewport.begin_at(F64(month.first)) }
+}
 
 pub fn clear_filter() { @filter = Filter {} }

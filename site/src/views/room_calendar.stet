@@ -1,0 +1,35 @@
+// The room calendar's panel, whose key also counts the room-nights in view.
+import icons { Icon }
+import ../rules/nights { State }
+import ../state/focus
+import ../state/ledger
+import ./overview { Overview }
+import ./tape { Tape }
+
+pub view RoomCalendar() {
+  live census = ledger.findings.census(focus.filter.rooms(), focus.filter.nights())
+
+  task open_at_worst_month {
+    await next_draw()
+    focus.show_worst_month()
+  }
+
+  <section id="calendar" class="panel" aria-label="Room calendar">
+    <header>
+      <h2>"Room calendar"</h2>
+      <ul class="key">
+        <li class="all"><b>{@census.total().with_commas()}</b>" room-nights:"</li>
+        for state in State.all {
+          <li>
+            <span class="swatch {state.name}"></span>
+            <b>{@census.count(state).with_commas()}</b>
+            " {state.label}"
+          </li>
+        }
+        <li><Icon name={icons.pin}/>"chose the room"</li>
+      </ul>
+    </header>
+    <Overview calendar={ledger.books.calendar} findings={ledger.findings}/>
+    <Tape calendar={ledger.books.calendar} findings={ledger.findings}/>
+  </section>
+}
