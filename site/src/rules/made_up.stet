@@ -10,13 +10,15 @@ import ./inquiries { Inquiry }
 const requests_in_year = 680
 
 const surnames: List<Text> = """
-  Abara Achterberg Adeyemi Alves Amundsen Bakker Banerjee Baptiste Becker Bianchi Brandt Byrne
-  Castillo Chen Costa Dahl Demir Diallo Doyle Dubois Duarte Eriksen Evans Farah Ferrari Fischer
-  Fontaine Garcia Gill Haddad Hansen Hayashi Horvat Hughes Ibarra Ito Ivanova Jansen Joshi Kaplan
-  Keane Khan Kim Kovac Kowalski Laine Larsen Leclerc Lindgren Lopes Marin Mbeki Mensah Meyer Moreau
-  Murphy Nagy Nair Nguyen Novak Okafor Olsen Ortiz Osei Papas Park Patel Petrov Quinn Rahman Reyes
-  Ricci Rossi Ryan Saito Santos Sato Shah Silva Singh Sousa Tan Torres Ueda Varga Vogel Walsh Weber
-  Wong Yilmaz Young Zeller Zhou
+  Abara Achterberg Adeyemi Alves Amundsen Aziz Bakker Banerjee Baptiste Becker Berg Bianchi Bose
+  Brandt Byrne Caruso Castillo Chen Cohen Costa Cruz Dahl Demir Diallo Doyle Duarte Dubois Dunn
+  Ekwe Eriksen Evans Falk Farah Ferrari Fischer Flynn Fontaine Garcia Gill Gomes Gupta Haddad
+  Hansen Hayashi Holm Horvat Hughes Ibarra Iqbal Ito Ivanova Jansen Joshi Jung Kaplan Kato Keane
+  Khan Kim Klein Kovac Kowalski Laine Lam Larsen Leclerc Lindgren Lopes Lund Marin Mbeki Mehta
+  Mensah Meyer Moreau Moss Murphy Nagy Nair Nguyen Nolan Novak Oduya Okafor Olsen Ortiz Osei Papas
+  Park Patel Perez Petrov Popov Quinn Rahman Rao Reyes Ricci Rossi Roux Ryan Saito Santos Sanz
+  Sato Shah Silva Singh Sousa Stone Tan Torres Toth Ueda Usman Vance Varga Vogel Walsh Weber Wolff
+  Wong Yang Yilmaz Young Zeller Zhou Zito
   """.words()
   .list()
   .map(word => Text(word))
@@ -40,6 +42,7 @@ pub fn year(seed: Int) -> Books {
     if request(edit rng, books.minimums) is some(made) { requests.push(made) }
   }
 
+  name_guests(edit rng, edit requests)
   requests.sort_by(it => it.made_on)
   for it in requests { answer(edit rng, edit books, it.inquiry) }
 
@@ -56,7 +59,14 @@ fn close_for_a_while(edit rng: Rng, edit calendar: Calendar, room: Room) {
   }
 }
 
-// Returns none if the stay would run past the end of the year.
+// Names are dealt in order of arrival, so that two guests who share one are weeks apart.
+fn name_guests(edit rng: Rng, edit requests: List<Request>) {
+  names = rng.sample(surnames, surnames.size)
+  requests.sort_by(it => it.inquiry.span.first)
+  for i in 0..requests.size { requests[i].inquiry.guest = names[i % names.size] }
+}
+
+// Returns a request that has no name yet, or none if it would run past the end of the year.
 fn request(edit rng: Rng, minimums: Minimums) -> Request? {
   first = arrival(edit rng)
   wished = 1 + weighted(edit rng, length_weights)
@@ -65,7 +75,7 @@ fn request(edit rng: Rng, minimums: Minimums) -> Request? {
   nights = if rng.chance(0.9) { max(wished, minimums.on(first)) } else { wished }
   source = Source.all[weighted(edit rng, [2.2, 2.6, 4.0, 1.2])]
   inquiry = Inquiry {
-    guest: surnames[rng.below(surnames.size)],
+    guest: "",
     room_type: Room.all[rng.below(Room.all.size)].room_type,
     span: try Span.starting(first, nights),
     source,

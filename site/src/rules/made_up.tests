@@ -14,3 +14,11 @@ test "every stay meets the minimum, and no inquiry was refused while a room was 
     }
   }
 }
+
+test "guests who share a name never stay within a month of each other" {
+  stays = year(1).calendar.stays
+  for i, stay in stays {
+    namesakes = stays[..i].filter(other => other.guest == stay.guest)
+    expect namesakes.all(other => (other.span.first - stay.span.first).abs() > 31)
+  }
+}

@@ -3,7 +3,7 @@ import storage
 import ../rules/made_up
 import ../rules/survey { Survey, losses_in }
 
-const first_seed = 6
+const first_seed = 15
 
 live store = storage.slot("books", made_up.year(first_seed))
 
