@@ -11,6 +11,7 @@
   --sold: light-dark(#d8def2, #343d63);
   --sold-ink: light-dark(#2c3663, #d5dcf7);
   --closed: repeating-linear-gradient(135deg, #8884 0 2px, #8881 2px 6px);
+  --move: light-dark(#6d2fd0, #c3a2ff);
   --minimum: #f4b63f;
   --source: #f77f9f;
   --assignment: #3cc7b4;
@@ -41,6 +42,35 @@ main.page-width { display: grid; grid-template-columns: minmax(0, 1fr); gap: 10p
 .masthead hgroup p { margin: 0; color: var(--night-muted); font-size: 0.85rem; }
 
 .panel { min-width: 0; border: 1px solid var(--border); border-radius: 12px; background: var(--panel); }
+
+.workbench { display: grid; grid-template: auto 1fr / minmax(0, 1fr) 400px; gap: 14px; }
+
+/* The lists take their height from the column beside them, and scroll within it. */
+.lists { display: flex; flex-direction: column; grid-area: 1 / 2 / 3; contain: size; overflow: hidden; }
+
+.list-table { flex: 1; min-height: 0; border: 0; border-radius: 0; font-size: 0.85rem; }
+.list-table :is(td, th) { padding-inline: 7px; }
+.list-table :is(td, th):first-child { padding-left: 14px; }
+.list-table .row-link { display: grid; gap: 0; padding: 0; line-height: 1.3; text-align: start; white-space: nowrap; }
+.list-table .row-link small { color: var(--muted-foreground); font-weight: 400; }
+
+/* The number of a move, which is the same in the list and on the calendar. */
+.step {
+  flex: none;
+  width: 16px;
+  border-radius: 50%;
+  background: var(--move);
+  color: var(--panel);
+  font-size: 0.68rem;
+  font-weight: 700;
+  line-height: 16px;
+  text-align: center;
+}
+
+@media (max-width: 1000px) {
+  .workbench { grid-template: none / minmax(0, 1fr); }
+  .lists { grid-area: auto; height: 520px; }
+}
 
 @media (max-width: 600px) { .page-width { padding-inline: 12px; } }
 

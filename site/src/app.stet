@@ -4,7 +4,9 @@ import widgets/tooltips
 import ./rules/dates
 import ./rules/house { Room }
 import ./views/charts { Charts, Picks }
+import ./views/details { Details }
 import ./views/headline { Headline }
+import ./views/refusal_list { RefusalList }
 import ./views/room_calendar { RoomCalendar }
 
 view Page() {
@@ -21,7 +23,11 @@ view Page() {
   <main class="page-width">
     <Charts/>
     <Picks/>
-    <RoomCalendar/>
+    <div class="workbench">
+      <RoomCalendar/>
+      <Details/>
+      <section class="panel lists" aria-label="Lists"><RefusalList/></section>
+    </div>
   </main>
   <tooltips.Tooltips/>
 }

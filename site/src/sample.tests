@@ -52,6 +52,16 @@ pub fn open_books(books: Books) -> BrowserTab {
   tab
 }
 
+// Opens another picture of the same fortnight, and selects an inquiry for a garden room.
+pub fn open_case(picture: [Str], from: Int, to: Int) -> BrowserTab {
+  refused: List<Inquiry> = [inquiry("Ng", :garden, from, to)]
+  tab = open_books(Books { calendar: sketch(picture, first: first), refused })
+  select(tab, "Ng")
+  tab
+}
+
+pub fn select(tab: BrowserTab, guest: Str) { tab.click(css(".row-link", showing: guest)) }
+
 pub fn open_sample() -> BrowserTab { open_books(sample_books()) }
 
 // Reads a length in pixels from an element's style.

@@ -2,11 +2,22 @@
 import json { Json }
 import ./calendar { Calendar, Move, is_fair }
 import ./house { Minimums }
-import ./inquiries { Inquiry }
+import ./inquiries { Inquiry, Verdict }
 import ./search { Plan }
 
 pub data Books { calendar: Calendar, refused: List<Inquiry>, minimums: Minimums = Minimums {} }
 pub Books is Json
+
+// A refused inquiry, with its position among them and what could have been done about it.
+pub data Refusal { position: Size, inquiry: Inquiry, verdict: Verdict }
+
+// Each inquiry is judged by itself, so two that fit may both be counting on the same nights.
+pub fn Books.refusals(self) -> List<Refusal> {
+  List.filled_by(@refused.size, position => {
+    inquiry = @refused[position]
+    Refusal { position, inquiry, verdict: inquiries.judge(@calendar, @minimums, inquiry) }
+  })
+}
 
 // Carries out a plan for the refused inquiry at this position. It returns none if the plan doesn't
 // work on these books.

@@ -13,6 +13,24 @@ pub type Verdict =
   | held_by(stays: List<Size>)
   | cut_by_closures
 
+// The kinds of verdict, with those that could have been bookings first.
+pub table Outcome | label: Str {
+  shuffle         | "Shuffle fits"
+  free            | "Room free"
+  pinned          | "Blocked"
+  short           | "Too short"
+  full            | "Full"
+}
+
+pub fn Verdict.outcome(self) -> Outcome {
+  match self {
+    :fits(plan) => if plan.moves.is_empty() { :free } else { :shuffle }
+    :held_by(_) | :cut_by_closures => :pinned
+    :too_short(_) => :short
+    :full(_) => :full
+  }
+}
+
 // The list price of the whole stay, in euros.
 pub fn Inquiry.worth(self) -> Int { house.price_of_span(@room_type, @span) }
 

@@ -13,6 +13,8 @@ pub live losses = ledger.losses.filter(loss => @filter.shows_loss(loss))
 pub live gaps =
   ledger.findings.gaps.filter(gap => { losses_in(gap).any(loss => @filter.shows_loss(loss)) })
 
+pub live refusals = ledger.refusals.filter(it => @filter.shows_inquiry(it.inquiry))
+
 pub fn toggle(pick: Pick) {
   @filter.toggle(pick)
   if pick is :season(_) { show_worst_month() }

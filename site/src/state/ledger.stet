@@ -10,3 +10,4 @@ live store = storage.slot("books", made_up.year(first_seed))
 pub live books = @store.value
 pub live findings = Survey.of(@books.calendar, @books.minimums)
 pub live losses = @findings.gaps.flat_map(losses_in)
+pub live refusals = @books.refusals()

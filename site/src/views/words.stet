@@ -19,6 +19,11 @@ pub fn stay_dates(span: Span) -> Text {
   }
 }
 
+pub fn listed(items: [Text]) -> Text {
+  if items.size < 2 { return items.join("") }
+  "{items[..items.size - 1].join(", ")} and {items[items.size - 1]}"
+}
+
 // Returns how much of the whole a part is, from 0 to 100.
 pub fn percent(part: Int, whole: Int) -> F64 {
   if whole == 0 { 0.0 } else { F64(part) * 100.0 / F64(whole) }
@@ -26,3 +31,4 @@ pub fn percent(part: Int, whole: Int) -> F64 {
 
 expect stay_dates(Span { first: 2, end: 9 }) == "3–10 Jan"
 expect stay_dates(Span { first: 363, end: 365 }) == "30 Dec – 1 Jan"
+expect listed(["a", "b", "c"]) == "a, b and c" and listed(["a"]) == "a"

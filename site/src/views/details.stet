@@ -1,0 +1,106 @@
+// Says what could have been done about whatever is selected.
+import icons { Icon }
+import ../rules/books { Refusal }
+import ../rules/calendar { Move }
+import ../state/focus
+import ../state/ledger
+import ../state/selection
+import ./refusal_list { OutcomeBadge }
+import ./words
+
+pub view Details() {
+  <section id="details" class="panel" aria-label="Details" aria-live="polite" tabindex="-1">
+    if selection.refusal is some(refusal) {
+      <RefusalDetails refusal={refusal}/>
+    } else {
+      <Invitation/>
+    }
+  </section>
+}
+
+view Invitation() {
+  live fitting = focus.refusals.filter(it => it.verdict.outcome() == :shuffle)
+  live weeklong = focus.refusals.count(it => it.inquiry.span.size() >= 7)
+
+  <div class="invitation">
+    <h2>"Could they have stayed?"</h2>
+    <p class="verdict">
+      "The house refused {focus.refusals.size.with_noun("inquiry", "inquiries")}, "
+      "{@weeklong} of them for a week or more. Shifting other guests among equivalent rooms "
+      "could have made space for {@fitting.size}, each taken by itself."
+    </p>
+    if @fitting.max_by(it => it.inquiry.worth()) is some(best) {
+      <button class="primary" on.click={selection.select_refusal(best)}>
+        <Icon name={icons.shuffle}/>
+        "Show the biggest missed booking"
+      </button>
+    }
+  </div>
+}
+
+view Heading(title: Str, facts: Str, children: view()) {
+  <header>
+    <h2>{title}</h2>
+    children()
+    <button class="ghost icon small" aria-label="Close details" on.click={selection.clear()}>
+      <Icon name={icons.x}/>
+    </button>
+  </header>
+  <p class="facts">{facts}</p>
+}
+
+view RefusalDetails(refusal: Refusal) {
+  inquiry = refusal.inquiry
+  facts = [
+    Text(inquiry.room_type.label),
+    words.stay_dates(inquiry.span),
+    "worth {words.euros(inquiry.worth())}",
+    "asked {inquiry.source.phrase}",
+  ]
+
+  <Heading
+    title="{inquiry.guest} wanted {words.nights(inquiry.span.size())}"
+    facts={facts.join(" · ")}
+  >
+    <OutcomeBadge outcome={refusal.verdict.outcome()}/>
+  </Heading>
+  <p class="verdict">{explain(refusal)}</p>
+  <Moves moves={selection.moves}/>
+}
+
+fn explain(refusal: Refusal) -> Text {
+  match refusal.verdict {
+    :fits(plan) if plan.moves.is_empty() => "{plan.room.label} is free, without moving anyone."
+    :fits(plan) => {
+      guests = plan.moves.size.with_noun("guest", "guests")
+      "Moving {guests} frees {plan.room.label} for the whole stay. No smaller shuffle does."
+    }
+    :too_short(minimum) => {
+      "The minimum stay was {words.nights(minimum)}, and no shuffle changes that."
+    }
+    :full(nights) => {
+      dates = words.listed(nights.map(night => words.date(night)))
+      "Every room of this type was sold or closed on {dates}, so no shuffle could have made space."
+    }
+    :held_by(stays) => {
+      guests = words.listed(stays.map(stay => ledger.books.calendar.stays[stay].guest))
+      "A bed was empty every night, but {guests} would have had to give up a room that they chose."
+    }
+    :cut_by_closures => {
+      "A bed was empty every night, but closures mean that someone would have had to change rooms in the middle of a stay."
+    }
+  }
+}
+
+view Moves(moves: [Move]) {
+  <ol class="moves">
+    for i, move in moves key move.stay {
+      stay = ledger.books.calendar.stays[move.stay]
+      <li>
+        <span class="step">"{i + 1}"</span>
+        <span><b>{stay.guest}</b>" {stay.room.label} → {move.to.label} "</span>
+        <small>{words.stay_dates(stay.span)}</small>
+      </li>
+    }
+  </ol>
+}

@@ -1,0 +1,55 @@
+import test_tabs { BrowserTab, css }
+import ../sample { open_case, open_sample, select }
+
+with test_tabs
+
+fn verdict(tab: BrowserTab) -> Text { tab.texts(css(".verdict")).join("") }
+
+test "the refused inquiries are listed with their verdicts, and follow the season and the room type" {
+  tab = open_sample()
+  expect tab.texts(css(".row-link b")) == ["Weeks", "Brief", "Late"]
+  expect tab.texts(css("tbody td:not(:first-child)"))
+    == ["€650", "Shuffle fits", "€320", "Too short", "€515", "Full"]
+  expect tab.texts(css(".row-link > small"))
+    == ["7 nights from 25 Feb", "2 nights from 1 Mar", "4 nights from 28 Feb"]
+  expect verdict(tab).starts_with("The house refused 3 inquiries, 1 of them for a week or more.")
+  expect verdict(tab).contains("made space for 1,")
+  tab.click("Winter: €205")
+  expect tab.texts(css(".row-link b")) == ["Weeks", "Late"]
+  tab.click("Family loft: €0")
+  expect tab.is_visible("No inquiries were refused for these rooms and seasons.")
+  expect not tab.is_visible("Show the biggest missed booking")
+}
+
+test "selecting an inquiry lists the moves that make space for it" {
+  tab = open_sample()
+  tab.click("Show the biggest missed booking")
+  expect tab.is_visible("Weeks wanted 7 nights")
+  expect tab.is_visible(
+    "Garden double · 25 Feb – 4 Mar · worth €650 · asked on the house's website"
+  )
+  expect verdict(tab) == "Moving 1 guest frees Fern for the whole stay. No smaller shuffle does."
+  expect tab.texts(css(".moves li")) == ["1 b Fern → Clover 26–28 Feb"]
+  tab.click("Close details")
+  expect tab.is_visible("Could they have stayed?")
+}
+
+test "an inquiry that couldn't have been taken says why, and has no moves" {
+  tab = open_sample()
+  select(tab, "Weeks")
+  select(tab, "Brief")
+  expect verdict(tab) == "The minimum stay was 3 nights, and no shuffle changes that."
+  expect tab.count(css(".moves li")) == 0
+  select(tab, "Late")
+  expect verdict(tab).contains("sold or closed on 28 Feb and 1 Mar,")
+}
+
+test "a guest who chose their room is named, and isn't moved" {
+  tab = open_case(["AA...cc", "..BB..."], 0, 5)
+  expect verdict(tab).contains("but A would have had to give up a room that they chose")
+  expect tab.count(css(".moves li")) == 0
+}
+
+test "closures can be what's in the way" {
+  expect verdict(open_case(["##..", "..##"], 0, 4)).contains("closures mean")
+}
