@@ -48,6 +48,11 @@ pub fn Span.overlaps(self, other: Span) -> Bool {
   @first < other.end and other.first < @end
 }
 
+// Returns the shortest span that covers both.
+pub fn Span.joined(self, other: Span) -> Span {
+  Span { first: min(@first, other.first), end: max(@end, other.end) }
+}
+
 pub table season_of(night: Night) -> Season {
   59..=150  => :spring
   151..=242 => :summer

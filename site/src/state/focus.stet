@@ -3,6 +3,7 @@ import ../rules/dates
 import ../rules/filters { Filter, Pick }
 import ../rules/survey { losses_in }
 import ./ledger
+import ./selection
 import ./viewport
 
 pub var filter = Filter {}
@@ -17,6 +18,7 @@ pub live refusals = ledger.refusals.filter(it => @filter.shows_inquiry(it.inquir
 
 pub fn toggle(pick: Pick) {
   @filter.toggle(pick)
+  if selection.room_type is some(it) and not @filter.allows(:room_type(it)) { selection.clear() }
   if pick is :season(_) { show_worst_month() }
 }
 

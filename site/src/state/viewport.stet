@@ -1,5 +1,6 @@
 // Which part of the year the room calendar is scrolled to.
 import page
+import ../rules/dates { Span }
 import ../views/layout { night_width }
 
 // Both of these are measured in nights.
@@ -22,4 +23,11 @@ pub fn begin_at(night: F64) {
 pub fn center_on(night: F64) {
   measure()
   begin_at(night - @width / 2.0)
+}
+
+// Scrolls the calendar to these nights, and the page to the calendar and the details under it.
+pub fn show(span: Span) {
+  center_on(F64(span.first + span.end) / 2.0)
+  Window.scroll_into_view("details")
+  Window.scroll_into_view("calendar")
 }

@@ -1,4 +1,4 @@
-#details { display: flex; flex-direction: column; gap: 8px; min-height: 236px; padding: 12px 16px 14px; outline: none; }
+#details { display: flex; flex-direction: column; gap: 8px; min-height: 216px; padding: 12px 16px 14px; outline: none; scroll-margin-bottom: 10px; }
 h2 { margin: 0; font: 600 1.35rem/1.2 var(--font-heading); }
 p { margin: 0; }
 
@@ -10,5 +10,9 @@ header button { margin-left: auto; }
 
 .moves { display: flex; flex-wrap: wrap; gap: 6px; margin: 0; padding: 0; list-style: none; }
 .moves:empty { display: none; }
-.moves li { display: flex; gap: 7px; align-items: center; margin: 0; padding: 4px 10px 4px 6px; border-radius: 8px; background: var(--muted); font-size: 0.85rem; }
+.moves li { margin: 0; }
+.moves button { display: flex; gap: 7px; align-items: center; margin: 0; padding: 4px 10px 4px 6px; border-radius: 8px; background: var(--muted); font-size: 0.85rem; }
 .moves small { color: var(--muted-foreground); }
+
+footer { display: flex; flex-wrap: wrap; gap: 8px 12px; align-items: center; margin-top: auto; }
+.effect { flex: 1; color: var(--muted-foreground); font-size: 0.85rem; white-space: nowrap; }

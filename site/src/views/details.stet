@@ -5,6 +5,7 @@ import ../rules/calendar { Move }
 import ../state/focus
 import ../state/ledger
 import ../state/selection
+import ../state/viewport
 import ./refusal_list { OutcomeBadge }
 import ./words
 
@@ -66,6 +67,24 @@ view RefusalDetails(refusal: Refusal) {
   </Heading>
   <p class="verdict">{explain(refusal)}</p>
   <Moves moves={selection.moves}/>
+  <Actions/>
+}
+
+view Actions() {
+  after = selection.proposal_findings else return
+  stranded = after.gaps.sum(gap => gap.span.size())
+
+  <footer>
+    <div class="segmented" role="group" aria-label="What the calendar shows">
+      <button aria-pressed={not selection.is_previewing} on.click={selection.preview(false)}>
+        "Before"
+      </button>
+      <button aria-pressed={selection.is_previewing} on.click={selection.preview(true)}>
+        "After"
+      </button>
+    </div>
+    <p class="effect">"The year's stranded nights: {ledger.losses.size} → {stranded}"</p>
+  </footer>
 }
 
 fn explain(refusal: Refusal) -> Text {
@@ -97,9 +116,11 @@ view Moves(moves: [Move]) {
     for i, move in moves key move.stay {
       stay = ledger.books.calendar.stays[move.stay]
       <li>
-        <span class="step">"{i + 1}"</span>
-        <span><b>{stay.guest}</b>" {stay.room.label} → {move.to.label} "</span>
-        <small>{words.stay_dates(stay.span)}</small>
+        <button class="plain" on.click={viewport.show(stay.span)}>
+          <span class="step">"{i + 1}"</span>
+          <span><b>{stay.guest}</b>" {stay.room.label} → {move.to.label} "</span>
+          <small>{words.stay_dates(stay.span)}</small>
+        </button>
       </li>
     }
   </ol>

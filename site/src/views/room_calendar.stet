@@ -2,12 +2,12 @@
 import icons { Icon }
 import ../rules/nights { State }
 import ../state/focus
-import ../state/ledger
+import ../state/selection
 import ./overview { Overview }
 import ./tape { Tape }
 
 pub view RoomCalendar() {
-  live census = ledger.findings.census(focus.filter.rooms(), focus.filter.nights())
+  live census = selection.shown_findings.census(focus.filter.rooms(), focus.filter.nights())
 
   task open_at_worst_month {
     await next_draw()
@@ -16,7 +16,9 @@ pub view RoomCalendar() {
 
   <section id="calendar" class="panel" aria-label="Room calendar">
     <header>
-      <h2>"Room calendar"</h2>
+      <h2>
+        if selection.is_previewing { "Preview" } else { "Room calendar" }
+      </h2>
       <ul class="key">
         <li class="all"><b>{@census.total().with_commas()}</b>" room-nights:"</li>
         for state in State.all {
@@ -29,7 +31,7 @@ pub view RoomCalendar() {
         <li><Icon name={icons.pin}/>"chose the room"</li>
       </ul>
     </header>
-    <Overview calendar={ledger.books.calendar} findings={ledger.findings}/>
-    <Tape calendar={ledger.books.calendar} findings={ledger.findings}/>
+    <Overview calendar={selection.shown_calendar} findings={selection.shown_findings}/>
+    <Tape/>
   </section>
 }

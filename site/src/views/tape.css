@@ -41,33 +41,6 @@
 .stripe { height: var(--row-height); border-bottom: 1px solid color-mix(in srgb, var(--border) 55%, transparent); }
 .lane { background: var(--muted); }
 
-.block {
-  position: absolute;
-  display: flex;
-  align-items: center;
-  gap: 2px;
-  height: var(--row-height);
-  padding-inline: 5px;
-  overflow: hidden;
-  border: solid transparent;
-  border-width: 2px 1px 3px;
-  border-radius: 7px;
-  background-clip: padding-box;
-  white-space: nowrap;
-}
-
-.block > span { overflow: hidden; text-overflow: ellipsis; }
-.block :global(svg) { flex: none; width: 11px; height: 11px; }
-
-.stay { background-color: var(--sold); color: var(--sold-ink); }
-.stay.left-out { opacity: 0.3; }
-.closure { background-image: var(--closed); color: var(--muted-foreground); }
-
-.gap { gap: 0; padding: 0; }
-.loss { display: grid; flex: 1; place-items: center; height: 100%; background: var(--cause); color: var(--night); }
-.loss :global(svg) { width: 13px; height: 13px; }
-.loss.left-out { opacity: 0.2; }
-
 @media (max-width: 600px) {
   .tape { grid-template-columns: 64px minmax(0, 1fr); }
   .names div { padding-left: 8px; }

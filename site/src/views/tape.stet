@@ -1,17 +1,14 @@
 // The room calendar itself, with a row for each room and a column for each night of the year.
-import icons { Icon }
-import ../rules/calendar { Calendar, Stay }
-import ../rules/dates { Night, Span, nights_in_year }
-import ../rules/gaps { Gap }
-import ../rules/survey { Survey, losses_in }
+import ../rules/dates { Night, nights_in_year }
 import ../state/focus
 import ../state/ledger
 import ../state/viewport
-import ./headline { CauseIcon }
+import ./blocks { Blocks }
 import ./layout { Layout, left }
+import ./proposal { Proposal }
 import ./words
 
-pub view Tape(calendar: Calendar, findings: Survey) {
+pub view Tape() {
   live rows = Layout.of(focus.filter.rooms())
 
   <div
@@ -41,7 +38,8 @@ pub view Tape(calendar: Calendar, findings: Survey) {
         </div>
         <div class="rows" style.height="{@rows.height()}px">
           for i, row in @rows.rows key i { <div class="stripe" class.lane={row is :lane(_)}></div> }
-          <Blocks calendar={calendar} findings={findings} rows={@rows}/>
+          <Blocks rows={@rows}/>
+          <Proposal rows={@rows}/>
         </div>
       </div>
     </div>
@@ -70,64 +68,4 @@ view Day(night: Night) {
     <small>{weekday.short[..2]}</small>
     "{dates.date_of(night).day}"
   </div>
-}
-
-view Blocks(calendar: Calendar, findings: Survey, rows: Layout) {
-  for i, closure in calendar.closures key i {
-    top = rows.top(:room(closure.room)) else continue
-    <Block span={closure.span} top={top} class="closure" data-tip="Closed: {closure.reason}">
-      <span>{closure.reason}</span>
-    </Block>
-  }
-  for i, stay in calendar.stays key i {
-    top = rows.top(:room(stay.room)) else continue
-    <StayBlock stay={stay} top={top}/>
-  }
-  for gap in findings.gaps key "{gap.room.name} {gap.span.first}" {
-    top = rows.top(:room(gap.room)) else continue
-    <GapBlock gap={gap} top={top}/>
-  }
-}
-
-view Block(span: Span, top: Int, children: view(), ...div) {
-  <div
-    class="block"
-    style.left="{left(span.first)}px"
-    style.width="{left(span.size())}px"
-    style.top="{top}px"
-    ...
-  >
-    children()
-  </div>
-}
-
-view StayBlock(stay: Stay, top: Int) {
-  chose = if stay.chose_room { ", chose this room" } else { "" }
-
-  <Block
-    span={stay.span}
-    top={top}
-    class="stay"
-    class.left-out={not focus.filter.allows(:source(stay.source))}
-    data-tip="{stay.guest}, {words.stay_dates(stay.span)}, booked {stay.source.phrase}{chose}"
-  >
-    if stay.chose_room { <Icon name={icons.pin}/> }
-    <span>{stay.guest}</span>
-  </Block>
-}
-
-view GapBlock(gap: Gap, top: Int) {
-  <Block
-    span={gap.span}
-    top={top}
-    class="gap"
-    data-cause={gap.cause().name}
-    data-tip="{words.euros(gap.worth())} stranded: {gap.cause().label}"
-  >
-    for loss in losses_in(gap) key loss.night {
-      <span class="loss" class.left-out={not focus.filter.shows_loss(loss)}>
-        <CauseIcon cause={loss.cause}/>
-      </span>
-    }
-  </Block>
 }

@@ -1,0 +1,94 @@
+// The closures, stays and gaps on the room calendar.
+import icons { Icon }
+import ../rules/calendar { Stay }
+import ../rules/dates { Span }
+import ../rules/gaps { Gap }
+import ../rules/house { Room }
+import ../rules/survey { losses_in }
+import ../state/focus
+import ../state/ledger
+import ../state/selection
+import ./headline { CauseIcon }
+import ./layout { Layout, left }
+import ./words
+
+pub view Blocks(rows: Layout) {
+  calendar = selection.shown_calendar
+
+  for i, closure in calendar.closures key i {
+    top = rows.top(:room(closure.room)) else continue
+    <Block
+      span={closure.span}
+      top={top}
+      class="closure"
+      class.aside={is_aside(closure.room)}
+      data-tip="Closed: {closure.reason}"
+    >
+      <span>{closure.reason}</span>
+    </Block>
+  }
+
+  // In a preview the inquirer is the last of the stays, but is drawn by Proposal.
+  for i, stay in calendar.stays[..ledger.books.calendar.stays.size] key i {
+    top = rows.top(:room(stay.room)) else continue
+    <StayBlock position={i} stay={stay} top={top}/>
+  }
+  for gap in selection.shown_findings.gaps key "{gap.room.name} {gap.span.first}" {
+    top = rows.top(:room(gap.room)) else continue
+    <GapBlock gap={gap} top={top}/>
+  }
+}
+
+pub view Block(span: Span, top: Int, children: view(), ...div) {
+  <div
+    class="block"
+    style.left="{left(span.first)}px"
+    style.width="{left(span.size())}px"
+    style.top="{top}px"
+    ...
+  >
+    children()
+  </div>
+}
+
+// Whether a room has nothing to do with what's selected.
+fn is_aside(room: Room) -> Bool {
+  selection.room_type is some(room_type) and room_type != room.room_type
+}
+
+view StayBlock(position: Size, stay: Stay, top: Int) {
+  live step = selection.moves.find_where(move => move.stay == position)
+
+  chose = if stay.chose_room { ", chose this room" } else { "" }
+
+  <Block
+    span={stay.span}
+    top={top}
+    class="stay"
+    class.left-out={is_aside(stay.room) or not focus.filter.allows(:source(stay.source))}
+    class.moving={@step is not none}
+    class.holding={selection.holders.has(position)}
+    data-tip="{stay.guest}, {words.stay_dates(stay.span)}, booked {stay.source.phrase}{chose}"
+  >
+    if @step is some(i) { <span class="step">"{i + 1}"</span> }
+    if stay.chose_room { <Icon name={icons.pin}/> }
+    <span>{stay.guest}</span>
+  </Block>
+}
+
+view GapBlock(gap: Gap, top: Int) {
+  <Block
+    span={gap.span}
+    top={top}
+    class="gap"
+    class.aside={selection.room_type is not none}
+    data-cause={gap.cause().name}
+    data-tip="{words.euros(gap.worth())} stranded: {gap.cause().label}"
+  >
+    for loss in losses_in(gap) key loss.night {
+      <span class="loss" class.left-out={not focus.filter.shows_loss(loss)}>
+        <CauseIcon cause={loss.cause}/>
+      </span>
+    }
+  </Block>
+}
