@@ -35,12 +35,6 @@ main.page-width { display: grid; grid-template-columns: minmax(0, 1fr); gap: 10p
   color: white;
 }
 
-.masthead { display: flex; flex-wrap: wrap; gap: 12px; align-items: center; padding-block: 16px; }
-.masthead > svg { width: 30px; height: 30px; color: #fff3d6; }
-.masthead hgroup { flex: 1 1 240px; }
-.masthead h1 { margin: 0; font-size: 1.45rem; line-height: 1.15; }
-.masthead hgroup p { margin: 0; color: var(--night-muted); font-size: 0.85rem; }
-
 .panel { min-width: 0; border: 1px solid var(--border); border-radius: 12px; background: var(--panel); }
 
 .workbench { display: grid; grid-template: auto 1fr / minmax(0, 1fr) 400px; gap: 14px; }

@@ -1,13 +1,51 @@
 // The books, which are saved in the browser, and all that follows from them.
 import storage
+import extra/undo
+import widgets/toasts
+import ../rules/books { Books }
 import ../rules/made_up
 import ../rules/survey { Survey, losses_in }
 
 const first_seed = 15
 
-live store = storage.slot("books", made_up.year(first_seed))
+var history = undo.History<Books>.new(max_steps: 100)
+
+// Undo would erase another tab's work, so a change from outside ends the history.
+live store = storage.slot("books", made_up.year(first_seed), on.outside_change: forget_history())
 
 pub live books = @store.value
 pub live findings = Survey.of(@books.calendar, @books.minimums)
 pub live losses = @findings.gaps.flat_map(losses_in)
 pub live refusals = @books.refusals()
+pub live can_undo = @history.can_undo()
+pub live can_redo = @history.can_redo()
+
+// Replaces the books as one step that can be undone, and says what was done.
+pub fn change_to(next: Books, message: Str) {
+  @history.record(@books)
+  @store.set(next)
+  offer_undo(message)
+}
+
+pub fn undo() {
+  var restored = copy @books
+  if @history.undo(edit restored) { @store.set(restored) }
+  offer_undo.stop()
+}
+
+pub fn redo() {
+  var restored = copy @books
+  if @history.redo(edit restored) { @store.set(restored) }
+}
+
+// Only the latest change has a toast, so its button never undoes a different one.
+action offer_undo(message: Text) {
+  restart if running
+
+  if await toasts.show_with_button(message, "Undo") { undo() }
+}
+
+fn forget_history() {
+  @history.clear()
+  offer_undo.stop()
+}

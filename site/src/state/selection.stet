@@ -3,14 +3,16 @@ import ../rules/books { Books, Refusal }
 import ../rules/calendar { Move }
 import ../rules/dates { Span }
 import ../rules/house { RoomType }
+import ../rules/inquiries { Inquiry }
 import ../rules/survey { Survey }
 import ./ledger
 import ./viewport
 
-var position: Size? = none
+// The inquiry is kept too, since another may take its position when the books change.
+var chosen: (Size, Inquiry)? = none
 var wants_preview = false
 
-pub live refusal: Refusal? = ledger.refusals.first_where(it => it.position == @position)
+pub live refusal: Refusal? = ledger.refusals.first_where(it => (it.position, it.inquiry) == @chosen)
 pub live room_type: RoomType? = @refusal?.inquiry.room_type
 
 // The moves that are being proposed, if there are any.
@@ -20,8 +22,8 @@ pub live moves: List<Move> = if @refusal?.verdict is some(:fits(plan)) { plan.mo
 pub live holders: List<Size> = if @refusal?.verdict is some(:held_by(stays)) { stays } else { [] }
 
 // The books as they'd be if the proposal were carried out.
-pub live proposal: Books? = if @refusal is some(chosen) and chosen.verdict is :fits(plan) {
-  ledger.books.admitting(chosen.position, plan)
+pub live proposal: Books? = if @refusal is some(refusal) and refusal.verdict is :fits(plan) {
+  ledger.books.admitting(refusal.position, plan)
 } else {
   none
 }
@@ -42,15 +44,21 @@ pub live shown_findings = if @wants_preview and @proposal_findings is some(findi
   ledger.findings
 }
 
-pub fn select_refusal(chosen: Refusal) {
-  @position = chosen.position
+pub fn select_refusal(picked: Refusal) {
+  @chosen = (picked.position, picked.inquiry)
   @wants_preview = false
-  reveal_with_moves(chosen.inquiry.span)
+  reveal_with_moves(picked.inquiry.span)
 }
 
 pub fn preview(is_wanted: Bool) { @wants_preview = is_wanted }
 
-pub fn clear() { @position = none }
+pub fn clear() { @chosen = none }
+
+pub fn carry_out(message: Str) {
+  books = copy (@proposal else return)
+  clear()
+  ledger.change_to(books, message)
+}
 
 // Scrolls to these nights, and takes in the guests who'd move too, if there's room for them all.
 fn reveal_with_moves(span: Span) {

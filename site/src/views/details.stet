@@ -67,10 +67,16 @@ view RefusalDetails(refusal: Refusal) {
   </Heading>
   <p class="verdict">{explain(refusal)}</p>
   <Moves moves={selection.moves}/>
-  <Actions/>
+  if refusal.verdict is :fits(plan) {
+    <Actions
+      label="Book {inquiry.guest} in"
+      done="{inquiry.guest} is booked into {plan.room.label}."
+    />
+  }
 }
 
-view Actions() {
+// `label` is on the button that carries out the proposal, and `done` is said afterward.
+view Actions(label: Str, done: Str) {
   after = selection.proposal_findings else return
   stranded = after.gaps.sum(gap => gap.span.size())
 
@@ -84,6 +90,7 @@ view Actions() {
       </button>
     </div>
     <p class="effect">"The year's stranded nights: {ledger.losses.size} → {stranded}"</p>
+    <button class="primary" on.click={selection.carry_out(done)}>{label}</button>
   </footer>
 }
 

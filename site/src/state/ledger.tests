@@ -1,0 +1,64 @@
+import test_tabs { BrowserTab, css, open_tab }
+import ../sample { drawn, open_sample, select }
+
+with test_tabs
+
+fn money(tab: BrowserTab) -> Text { tab.texts(css(".amount")).join("") }
+
+fn book_weeks(tab: BrowserTab) {
+  select(tab, "Weeks")
+  tab.click("Book Weeks in")
+}
+
+test "booking an inquiry makes its moves, and that lasts through a reload" {
+  tab = open_sample()
+  book_weeks(tab)
+  expect tab.is_visible("Weeks is booked into Fern.")
+  tab.reload()
+  expect drawn(tab, css(".stay", text: "Weeks")) == "Fern 2..9"
+  expect drawn(tab, css(".stay", text: "b")) == "Clover 3..5"
+  expect tab.texts(css(".row-link b")) == ["Brief", "Late"] and money(tab) == "€445"
+}
+
+test "a booking can be undone and redone" {
+  tab = open_sample()
+  expect tab.is_disabled("Undo the last change")
+  book_weeks(tab)
+  tab.click("Undo")
+  expect money(tab) == "€525" and tab.count(css(".row-link")) == 3
+  tab.click("Redo")
+  expect money(tab) == "€445"
+  tab.click("Undo the last change")
+  expect money(tab) == "€525" and tab.is_disabled("Undo the last change")
+}
+
+test "an undo doesn't move the selection to another guest, or leave its toast behind" {
+  tab = open_sample()
+  book_weeks(tab)
+  select(tab, "Brief")
+  expect tab.is_visible("Undo")
+  tab.click("Undo the last change")
+  expect not tab.is_visible("Weeks wanted 7 nights") and not tab.is_visible("Undo")
+}
+
+test "two tabs can't book the same inquiry, or undo each other's work" {
+  first = open_sample()
+  second = open_tab("/")
+  select(second, "Weeks")
+  expect second.is_visible("Book Weeks in")
+  book_weeks(first)
+  expect money(second) == "€445" and not second.is_visible("Book Weeks in")
+
+  second.store(:local, "books", none)
+  expect first.is_disabled("Undo the last change")
+}
+
+test "saved books that double-book a room aren't believed" {
+  tab = open_sample()
+  saved = tab.stored(:local, "books") else ""
+  clashing = saved.replace(`"guest":"D","room":"clover"`, `"guest":"D","room":"fern"`)
+  expect clashing != saved
+  tab.store(:local, "books", clashing)
+  tab.reload()
+  expect tab.count(css(".stay")) > 400
+}
