@@ -42,6 +42,11 @@ main.page-width { display: grid; grid-template-columns: minmax(0, 1fr); gap: 10p
 /* The lists take their height from the column beside them, and scroll within it. */
 .lists { display: flex; flex-direction: column; grid-area: 1 / 2 / 3; contain: size; overflow: hidden; }
 
+.lists [role="tablist"] { flex: none; padding: 4px 14px 0; }
+.lists [role="tabpanel"] { display: flex; flex: 1; flex-direction: column; min-height: 0; margin: 0; padding: 0; }
+.hint { margin: 0; padding: 8px 14px 2px; color: var(--muted-foreground); font-size: 0.78rem; }
+.cause-badge { background: color-mix(in srgb, var(--cause) 32%, transparent); color: var(--foreground); }
+
 .list-table { flex: 1; min-height: 0; border: 0; border-radius: 0; font-size: 0.85rem; }
 .list-table :is(td, th) { padding-inline: 7px; }
 .list-table :is(td, th):first-child { padding-left: 14px; }

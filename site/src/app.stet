@@ -4,8 +4,8 @@ import widgets/tooltips
 import ./views/charts { Charts, Picks }
 import ./views/details { Details }
 import ./views/headline { Headline }
+import ./views/lists { Lists }
 import ./views/masthead { Masthead }
-import ./views/refusal_list { RefusalList }
 import ./views/room_calendar { RoomCalendar }
 
 view Page() {
@@ -21,7 +21,7 @@ view Page() {
     <div class="workbench">
       <RoomCalendar/>
       <Details/>
-      <section class="panel lists" aria-label="Lists"><RefusalList/></section>
+      <Lists/>
     </div>
   </main>
   <toasts.ToastList/>

@@ -4,10 +4,10 @@ import ./dates { Span }
 import ./house { Minimums, Room, Source }
 import ./swaps { Swap }
 
-pub table Cause | label: Str         | meaning: Str {
-  minimum       | "Minimum stays"    | "Only the house's own rule kept these nights off sale."
-  source        | "Booking sources"  | "An agency or tour booking left a single night beside it."
-  assignment    | "Room assignments" | "A swap between equivalent rooms would have closed the gap."
+pub table Cause | label: Str         | short: Str   | meaning: Str {
+  minimum       | "Minimum stays"    | "Minimum"    | "Only the house's own rule kept these nights off sale."
+  source        | "Booking sources"  | "Source"     | "An agency or tour booking left a single night beside it."
+  assignment    | "Room assignments" | "Assignment" | "A swap between equivalent rooms would have closed the gap."
 }
 
 pub data Gap {
@@ -36,3 +36,6 @@ pub fn Gap.cause(self) -> Cause {
 
 // The list price of the gap's nights, in euros.
 pub fn Gap.worth(self) -> Int { house.price_of_span(@room.room_type, @span) }
+
+// No two of a calendar's gaps have the same id.
+pub fn Gap.id(self) -> Text { "{@room.name} {@span.first}" }

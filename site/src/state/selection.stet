@@ -1,29 +1,42 @@
-// The refused inquiry that's being looked into, and what the calendar shows because of it.
+// The refused inquiry or the gap that's being looked into, and what the calendar shows because of
+// it.
 import ../rules/books { Books, Refusal }
 import ../rules/calendar { Move }
 import ../rules/dates { Span }
+import ../rules/gaps { Gap }
 import ../rules/house { RoomType }
 import ../rules/inquiries { Inquiry }
 import ../rules/survey { Survey }
 import ./ledger
 import ./viewport
 
-// The inquiry is kept too, since another may take its position when the books change.
-var chosen: (Size, Inquiry)? = none
+// An inquiry is kept with its position, since another may take that when the books change.
+type Choice = nothing | refusal(position: Size, inquiry: Inquiry) | gap(id: Text)
+
+var choice = Choice.nothing
 var wants_preview = false
 
-pub live refusal: Refusal? = ledger.refusals.first_where(it => (it.position, it.inquiry) == @chosen)
-pub live room_type: RoomType? = @refusal?.inquiry.room_type
+pub live refusal: Refusal? =
+  ledger.refusals.first_where(it => @choice == :refusal(it.position, it.inquiry))
+
+pub live gap: Gap? = ledger.findings.gaps.first_where(it => @choice == :gap(it.id()))
+pub live room_type: RoomType? = @refusal?.inquiry.room_type else @gap?.room.room_type
 
 // The moves that are being proposed, if there are any.
-pub live moves: List<Move> = if @refusal?.verdict is some(:fits(plan)) { plan.moves } else { [] }
+pub live moves: List<Move> = if @refusal?.verdict is some(:fits(plan)) {
+  plan.moves
+} else {
+  @gap?.swap?.moves else []
+}
 
 // The stays of guests who are in the way, and can't be moved.
 pub live holders: List<Size> = if @refusal?.verdict is some(:held_by(stays)) { stays } else { [] }
 
 // The books as they'd be if the proposal were carried out.
-pub live proposal: Books? = if @refusal is some(refusal) and refusal.verdict is :fits(plan) {
+live proposal: Books? = if @refusal is some(refusal) and refusal.verdict is :fits(plan) {
   ledger.books.admitting(refusal.position, plan)
+} else if @gap?.swap is some(swap) {
+  ledger.books.shuffled(swap.moves)
 } else {
   none
 }
@@ -45,19 +58,28 @@ pub live shown_findings = if @wants_preview and @proposal_findings is some(findi
 }
 
 pub fn select_refusal(picked: Refusal) {
-  @chosen = (picked.position, picked.inquiry)
-  @wants_preview = false
+  choose(:refusal(picked.position, picked.inquiry))
   reveal_with_moves(picked.inquiry.span)
+}
+
+pub fn select_gap(picked: Gap) {
+  choose(:gap(picked.id()))
+  reveal_with_moves(picked.span)
 }
 
 pub fn preview(is_wanted: Bool) { @wants_preview = is_wanted }
 
-pub fn clear() { @chosen = none }
+pub fn clear() { choose(:nothing) }
 
 pub fn carry_out(message: Str) {
   books = copy (@proposal else return)
   clear()
   ledger.change_to(books, message)
+}
+
+fn choose(next: Choice) {
+  @choice = next
+  @wants_preview = false
 }
 
 // Scrolls to these nights, and takes in the guests who'd move too, if there's room for them all.

@@ -27,7 +27,8 @@ pub fn center_on(night: F64) {
 
 // Scrolls the calendar to these nights, and the page to the calendar and the details under it.
 pub fn show(span: Span) {
-  center_on(F64(span.first + span.end) / 2.0)
+  is_in_sight = @first <= F64(span.first) and F64(span.end) <= @first + @width
+  if not is_in_sight { center_on(F64(span.first + span.end) / 2.0) }
   Window.scroll_into_view("details")
   Window.scroll_into_view("calendar")
 }

@@ -21,7 +21,11 @@
 .stay.left-out { opacity: 0.4; }
 .closure { background-image: var(--closed); color: var(--muted-foreground); }
 
-.gap { gap: 0; padding: 0; }
+.gap { padding: 0; }
+.gap button { display: flex; gap: 0; width: 100%; height: 100%; min-height: 0; padding: 0; border: 0; opacity: 1; }
+.gap:hover { filter: brightness(1.08); }
+.gap.selected { z-index: 4; outline: 2px solid var(--foreground); outline-offset: -1px; }
+.selected .loss.left-out { opacity: 1; }
 .loss { display: grid; flex: 1; place-items: center; height: 100%; background: var(--cause); color: var(--night); }
 .loss :global(svg) { width: 13px; height: 13px; }
 .loss.left-out { opacity: 0.2; }

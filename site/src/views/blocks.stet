@@ -33,7 +33,7 @@ pub view Blocks(rows: Layout) {
     top = rows.top(:room(stay.room)) else continue
     <StayBlock position={i} stay={stay} top={top}/>
   }
-  for gap in selection.shown_findings.gaps key "{gap.room.name} {gap.span.first}" {
+  for gap in selection.shown_findings.gaps key gap.id() {
     top = rows.top(:room(gap.room)) else continue
     <GapBlock gap={gap} top={top}/>
   }
@@ -76,19 +76,32 @@ view StayBlock(position: Size, stay: Stay, top: Int) {
   </Block>
 }
 
+// The keyboard reaches gaps through their table, so Tab doesn't stop at each one here. A preview's
+// gaps aren't in the books, and can't be selected.
 view GapBlock(gap: Gap, top: Int) {
+  live is_selected = selection.gap?.id() == gap.id()
+
   <Block
     span={gap.span}
     top={top}
     class="gap"
-    class.aside={selection.room_type is not none}
+    class.selected={@is_selected}
+    class.aside={selection.room_type is not none and not @is_selected}
     data-cause={gap.cause().name}
-    data-tip="{words.euros(gap.worth())} stranded: {gap.cause().label}"
+    data-tip="{words.euros(gap.worth())} stranded · {gap.cause().label}"
   >
-    for loss in losses_in(gap) key loss.night {
-      <span class="loss" class.left-out={not focus.filter.shows_loss(loss)}>
-        <CauseIcon cause={loss.cause}/>
-      </span>
-    }
+    <button
+      class="plain"
+      tabindex="-1"
+      aria-label="Gap in {gap.room.label} on {words.date(gap.span.first)}"
+      disabled={selection.is_previewing}
+      on.click={selection.select_gap(gap)}
+    >
+      for loss in losses_in(gap) key loss.night {
+        <span class="loss" class.left-out={not focus.filter.shows_loss(loss)}>
+          <CauseIcon cause={loss.cause}/>
+        </span>
+      }
+    </button>
   </Block>
 }

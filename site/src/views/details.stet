@@ -2,10 +2,13 @@
 import icons { Icon }
 import ../rules/books { Refusal }
 import ../rules/calendar { Move }
+import ../rules/gaps { Gap }
 import ../state/focus
 import ../state/ledger
 import ../state/selection
 import ../state/viewport
+import ./explanations
+import ./gap_list { CauseBadge }
 import ./refusal_list { OutcomeBadge }
 import ./words
 
@@ -13,6 +16,8 @@ pub view Details() {
   <section id="details" class="panel" aria-label="Details" aria-live="polite" tabindex="-1">
     if selection.refusal is some(refusal) {
       <RefusalDetails refusal={refusal}/>
+    } else if selection.gap is some(gap) {
+      <GapDetails gap={gap}/>
     } else {
       <Invitation/>
     }
@@ -65,7 +70,7 @@ view RefusalDetails(refusal: Refusal) {
   >
     <OutcomeBadge outcome={refusal.verdict.outcome()}/>
   </Heading>
-  <p class="verdict">{explain(refusal)}</p>
+  <p class="verdict">{explanations.of_verdict(ledger.books, refusal.verdict)}</p>
   <Moves moves={selection.moves}/>
   if refusal.verdict is :fits(plan) {
     <Actions
@@ -73,6 +78,24 @@ view RefusalDetails(refusal: Refusal) {
       done="{inquiry.guest} is booked into {plan.room.label}."
     />
   }
+}
+
+view GapDetails(gap: Gap) {
+  facts = [
+    Text(gap.room.room_type.label),
+    words.stay_dates(gap.span),
+    "worth {words.euros(gap.worth())}",
+  ]
+
+  <Heading
+    title="{words.nights(gap.span.size())} stranded in {gap.room.label}"
+    facts={facts.join(" · ")}
+  >
+    <CauseBadge cause={gap.cause()}/>
+  </Heading>
+  <p class="verdict">{explanations.of_gap(ledger.books, gap)}</p>
+  <Moves moves={selection.moves}/>
+  <Actions label="Make the swap" done="The gap in {gap.room.label} is gone."/>
 }
 
 // `label` is on the button that carries out the proposal, and `done` is said afterward.
@@ -92,30 +115,6 @@ view Actions(label: Str, done: Str) {
     <p class="effect">"The year's stranded nights: {ledger.losses.size} → {stranded}"</p>
     <button class="primary" on.click={selection.carry_out(done)}>{label}</button>
   </footer>
-}
-
-fn explain(refusal: Refusal) -> Text {
-  match refusal.verdict {
-    :fits(plan) if plan.moves.is_empty() => "{plan.room.label} is free, without moving anyone."
-    :fits(plan) => {
-      guests = plan.moves.size.with_noun("guest", "guests")
-      "Moving {guests} frees {plan.room.label} for the whole stay. No smaller shuffle does."
-    }
-    :too_short(minimum) => {
-      "The minimum stay was {words.nights(minimum)}, and no shuffle changes that."
-    }
-    :full(nights) => {
-      dates = words.listed(nights.map(night => words.date(night)))
-      "Every room of this type was sold or closed on {dates}, so no shuffle could have made space."
-    }
-    :held_by(stays) => {
-      guests = words.listed(stays.map(stay => ledger.books.calendar.stays[stay].guest))
-      "A bed was empty every night, but {guests} would have had to give up a room that they chose."
-    }
-    :cut_by_closures => {
-      "A bed was empty every night, but closures mean that someone would have had to change rooms in the middle of a stay."
-    }
-  }
 }
 
 view Moves(moves: [Move]) {

@@ -1,0 +1,59 @@
+import test_tabs { BrowserTab, css }
+import ../rules/books { Books }
+import ../rules/sketch { sketch }
+import ../sample { drawn, open_books, open_sample, select }
+
+with test_tabs
+
+fn verdict(tab: BrowserTab) -> Text { tab.texts(css(".verdict")).join("") }
+
+test "the gaps are listed dearest first, and follow the filters" {
+  tab = open_sample()
+  tab.click("Gaps (3)")
+  expect tab.texts(css("tbody td")) == [
+    "Hayloft 2 nights from 1 Mar", "€320", "Minimum",
+    "Tern 1 night from 27 Feb", "€125", "Source",
+    "Fern 1 night from 25 Feb", "€80", "Assignment",
+  ]
+  tab.click("Friday: €125")
+  expect tab.texts(css(".row-link b")) == ["Tern"] and tab.is_visible("Gaps (1)")
+  tab.click("Summer: €0")
+  expect tab.is_visible("No nights are stranded here.")
+}
+
+test "a gap says how it came about" {
+  tab = open_sample()
+  tab.click("Gap in Tern on 27 Feb")
+  expect tab.is_visible("1 night stranded in Tern")
+  expect verdict(tab).starts_with("X booked through an online agency, on dates")
+  tab.click("Gaps (3)")
+  select(tab, "Hayloft")
+  expect verdict(tab)
+    == "It was left when g booked by phone. No simple swap closes it, and it's too short for the 3-night minimum."
+  expect drawn(tab, css(".gap.selected")) == "Hayloft 6..8"
+  expect not tab.is_visible("Make the swap")
+}
+
+test "a gap between closures names no guest" {
+  tab = open_books(Books { calendar: sketch(["#.#"]), refused: [] })
+  tab.click("Gap in Fern on 12 Jan")
+  expect verdict(tab).starts_with("It lies between two closures.")
+}
+
+test "an avoidable gap shows its swap, which can be previewed and made" {
+  tab = open_sample()
+  tab.click("Gap in Fern on 25 Feb")
+  expect verdict(tab)
+    == "Moving 1 guest would have closed this gap, and left 1 fewer night stranded."
+  expect tab.texts(css(".moves li")) == ["1 b Fern → Clover 26–28 Feb"]
+    and tab.count(css(".arrow")) == 1
+  tab.click("After")
+  expect tab.count(css(".gap")) == 2 and tab.is_disabled("Gap in Tern on 27 Feb")
+  tab.click("Make the swap")
+  expect drawn(tab, css(".stay", text: "b")) == "Clover 3..5"
+  expect tab.texts(css(".cause strong")) == ["€320", "€125", "€0"]
+
+  // With b out of the way, the weeklong inquiry needs no shuffle.
+  select(tab, "Weeks")
+  expect verdict(tab) == "Fern is free, without moving anyone."
+}
