@@ -37,6 +37,8 @@ main.page-width { display: grid; grid-template-columns: minmax(0, 1fr); gap: 10p
 
 .panel { min-width: 0; border: 1px solid var(--border); border-radius: 12px; background: var(--panel); }
 
+.controls { display: flex; flex-wrap: wrap; gap: 6px 24px; justify-content: space-between; }
+
 .workbench { display: grid; grid-template: auto 1fr / minmax(0, 1fr) 400px; gap: 14px; }
 
 /* The lists take their height from the column beside them, and scroll within it. */

@@ -6,6 +6,7 @@ import ./views/details { Details }
 import ./views/headline { Headline }
 import ./views/lists { Lists }
 import ./views/masthead { Masthead }
+import ./views/minimums { MinimumStays }
 import ./views/room_calendar { RoomCalendar }
 
 view Page() {
@@ -17,7 +18,10 @@ view Page() {
   </div>
   <main class="page-width">
     <Charts/>
-    <Picks/>
+    <div class="controls">
+      <Picks/>
+      <MinimumStays/>
+    </div>
     <div class="workbench">
       <RoomCalendar/>
       <Details/>

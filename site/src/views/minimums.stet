@@ -1,0 +1,31 @@
+// Lets someone try other minimum stays on the same bookings.
+import ../rules/dates { Season }
+import ../rules/house { Minimum, longest_minimum }
+import ../state/ledger
+import ./words
+
+pub view MinimumStays() {
+  <div class="minimums" role="group" aria-label="Minimum stays">
+    <b>"Try another minimum stay"</b>
+    for season in Season.all {
+      <label data-tip="For arrivals in {season.months}">
+        {season.label}
+        <select
+          aria-label="{season.label} minimum"
+          value={ledger.books.minimums.during(season)}
+          on.change={set_minimum(season, value)}
+        >
+          for nights in 1..=longest_minimum {
+            <option value="{nights}">{words.nights(nights)}</option>
+          }
+        </select>
+      </label>
+    }
+  </div>
+}
+
+fn set_minimum(season: Season, nights: Minimum) {
+  var books = copy ledger.books
+  books.minimums.set(season, nights)
+  ledger.change_to(books, "{season.label} now has a minimum of {words.nights(nights)}.")
+}
