@@ -1,0 +1,128 @@
+// Writes the stays, closures and refused inquiries as CSV, and reads them back.
+import csv
+import time
+import ./books { Books }
+import ./calendar { Calendar, Closure, Stay }
+import ./dates { Span }
+import ./house { Minimums, Room, RoomType, Source }
+import ./inquiries { Inquiry }
+
+pub const columns: List<Text> = [
+  "kind", "name", "room", "arrival", "nights", "source", "chose_room",
+]
+
+// Every inquiry is searched again after each change, so many more than this would stall the page.
+const most_refusals = 1000
+
+// `row` is the number that a spreadsheet shows.
+pub data BadRow { row: Int, reason: Text }
+
+type BadCell { reason: Text }
+
+pub fn write(books: Books) -> Text {
+  var out = csv.Writer.for_people(',')
+  out.write_row(columns)
+  for stay in books.calendar.stays {
+    chose_room = if stay.chose_room { "yes" } else { "no" }
+    out.write_row(
+      cells("stay", stay.guest, stay.room.name, stay.span) + [stay.source.name, chose_room]
+    )
+  }
+
+  for closure in books.calendar.closures {
+    out.write_row(cells("closed", closure.reason, closure.room.name, closure.span) + ["", ""])
+  }
+
+  for it in books.refused {
+    out.write_row(cells("refused", it.guest, it.room_type.name, it.span) + [it.source.name, ""])
+  }
+
+  out.take_text()
+}
+
+fn cells(kind: Str, name: Str, room: Str, span: Span) -> List<Text> {
+  [kind, name, room, "{dates.date_of(span.first)}", "{span.size()}"]
+}
+
+// A sheet is taken whole or not at all.
+pub fn read(text: Str, minimums: Minimums) -> Books fails BadRow {
+  var reader = csv.named_reader(text, csv.guess_separator(text)) catch e { fail unreadable(e) }
+  reader.rename_columns(name => name.trim().lower_ascii()) catch e { fail unreadable(e) }
+  if columns.first_where(name => not reader.names.has(name)) is some(missing) {
+    fail BadRow { row: 1, reason: "there's no column named “{missing}”" }
+  }
+
+  var books = Books { calendar: Calendar(), refused: [], minimums }
+  while (reader.next() catch e { fail unreadable(e) }) {
+    add_row(edit books, reader) catch e { fail BadRow { row: reader.row_number, reason: e.reason } }
+  }
+
+  books
+}
+
+fn unreadable(error: csv.ParseError) -> BadRow {
+  BadRow { row: error.line, reason: "{error.kind.message()}" }
+}
+
+fn add_row(edit books: Books, row: csv.Reader) {
+  if row.row.all(cell => cell.is_blank()) { return }
+  name = csv.unescape_formula((row.get("name") else "").trim())
+  if name.is_empty() { fail BadCell { reason: "it needs a name" } }
+  span = span_in(row)
+  is_added = match word(row, "kind") {
+    "stay" => {
+      (room, source, chose_room) = (room_in(row), source_in(row), chose_room_in(row))
+      books.calendar.book(Stay { guest: name, room, span, source, chose_room })
+    }
+    "closed" => books.calendar.close(Closure { reason: name, room: room_in(row), span })
+    "refused" => return add_refusal(edit books, name, span, row)
+    else => fail not_one_of("kind", ["stay", "closed", "refused"])
+  }
+
+  if not is_added {
+    fail BadCell {
+      reason: "an earlier row already has {room_in(row).label} on one of those nights",
+    }
+  }
+}
+
+fn add_refusal(edit books: Books, guest: Str, span: Span, row: csv.Reader) {
+  if books.refused.size == most_refusals {
+    fail BadCell { reason: "the page takes at most {most_refusals} refused inquiries" }
+  }
+
+  room_type = RoomType.from_name(word(row, "room"))
+    else fail not_one_of("room", RoomType.all.map(it => Text(it.name)))
+  books.refused.push(Inquiry { guest, room_type, span, source: source_in(row) })
+}
+
+fn word(row: csv.Reader, column: Str) -> Text { (row.get(column) else "").trim().lower_ascii() }
+
+fn not_one_of(column: Str, choices: [Text]) -> BadCell {
+  BadCell { reason: "its {column} has to be one of {choices.join(", ")}" }
+}
+
+fn span_in(row: csv.Reader) -> Span {
+  arrival = time.Date.parse(word(row, "arrival"))
+    else fail BadCell { reason: "its arrival has to be a date such as {dates.year}-07-31" }
+  Span.starting(dates.day_of(arrival), word(row, "nights").to_int() else 0)
+    else fail BadCell { reason: "it needs one or more whole nights, all in {dates.year}" }
+}
+
+fn room_in(row: csv.Reader) -> Room {
+  Room.from_name(word(row, "room")) else fail not_one_of("room", Room.all.map(it => Text(it.name)))
+}
+
+fn source_in(row: csv.Reader) -> Source {
+  Source.from_name(word(row, "source"))
+    else fail not_one_of("source", Source.all.map(it => Text(it.name)))
+}
+
+// A word that isn't understood is refused, since taking it for "no" would let the guest be moved.
+fn chose_room_in(row: csv.Reader) -> Bool {
+  match word(row, "chose_room") {
+    "yes" => true
+    "no" | "" => false
+    else => fail not_one_of("chose_room", ["yes", "no"])
+  }
+}

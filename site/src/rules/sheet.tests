@@ -1,0 +1,72 @@
+import ./made_up
+
+const header = "kind,name,room,arrival,nights,source,chose_room\n"
+const first_stay = "stay,Ito,fern,2026-01-10,3,phone,yes\n"
+
+fn problem(text: Str) -> Text {
+  _ = read(text, Minimums {}) catch e { return "{e.row}: {e.reason}" }
+  "none"
+}
+
+fn problem_with(row: Str) -> Text { problem("{header}{first_stay}{row}\n") }
+
+test "a year reads back as it was written" {
+  books = made_up.year(3)
+  expect read(write(books), books.minimums) == books
+}
+
+test "a name with awkward characters reads back" {
+  name = each("O'Neil, \"Jo\"", "=1+1", "-x", "Müller; 007")
+  inquiry = Inquiry {
+    guest: name,
+    room_type: :sea,
+    span: Span { first: 0, end: 365 },
+    source: :tour,
+  }
+
+  books = Books { calendar: Calendar(), refused: [inquiry] }
+  expect read(write(books), Minimums {}) == books
+}
+
+test "a sheet may have capitals, semicolons, empty rows and its columns in any order" {
+  text = "Name;Kind;Room;Nights;Arrival;Source;Chose_room\nIto; Stay ;Fern;3;2026-01-10;Phone;YES\n;;;;;;\n"
+  span = Span { first: 9, end: 12 }
+  expect read(text, Minimums {}).calendar.stays
+    == [Stay { guest: "Ito", room: :fern, span, source: :phone, chose_room: true }]
+}
+
+test "a bad row is named, with what's wrong with it" {
+  expect problem_with("stay,Ng,fern,2026-01-13,2,phone,") == "none"
+  expect problem_with("stay,Ng,fern,2026-01-12,2,phone,")
+    == "3: an earlier row already has Fern on one of those nights"
+  expect problem_with("closed,Leak,fern,2026-01-09,2,,").starts_with("3: an earlier row")
+  expect problem_with("stay,Ng,tern,2026-01-12,2,phone,y")
+    == "3: its chose_room has to be one of yes, no"
+  expect problem_with("refused,Ng,fern,2026-01-12,2,phone,")
+    == "3: its room has to be one of garden, sea, loft"
+  expect problem_with("stay,Ng,tern,2026-01-12,2,fax,").starts_with("3: its source")
+  expect problem_with("visit,Ng,tern,2026-01-12,2,phone,").starts_with("3: its kind")
+  expect problem_with("stay,,tern,2026-01-12,2,phone,") == "3: it needs a name"
+  expect problem_with("stay,Ng,tern,12/1/26,2,phone,").starts_with("3: its arrival")
+  expect problem_with("stay,Ng").starts_with("3: ")
+  expect problem("") == "1: there's no column named “kind”"
+}
+
+test "nights outside the year are refused" {
+  when = each(
+    "2026-12-31,2",
+    "2025-12-31,2",
+    "9999-12-31,1",
+    "2026-05-01,0",
+    "2026-05-01,1.5",
+    "2026-05-01,9223372036854775807",
+  )
+  expect problem_with("stay,Ng,tern,{when},phone,")
+    == "3: it needs one or more whole nights, all in 2026"
+}
+
+test "a sheet may have a thousand refusals, and no more" {
+  refusal = "refused,Ng,sea,2026-01-12,2,phone,\n"
+  expect problem(header + refusal.repeat(1000)) == "none"
+  expect problem(header + refusal.repeat(1001)).starts_with("1002: the page takes at most")
+}
