@@ -2,6 +2,7 @@
 import widgets/toasts
 import widgets/tooltips
 import ./views/charts { Charts, Picks }
+import ./views/data_dialog { DataDialog }
 import ./views/details { Details }
 import ./views/headline { Headline }
 import ./views/lists { Lists }
@@ -10,9 +11,11 @@ import ./views/minimums { MinimumStays }
 import ./views/room_calendar { RoomCalendar }
 
 view Page() {
+  var is_data_open = false
+
   <div class="night">
     <div class="page-width">
-      <Masthead/>
+      <Masthead on.open_data={@is_data_open = true}/>
       <Headline/>
     </div>
   </div>
@@ -28,6 +31,7 @@ view Page() {
       <Lists/>
     </div>
   </main>
+  if @is_data_open { <DataDialog on.close={@is_data_open = false}/> }
   <toasts.ToastList/>
   <tooltips.Tooltips/>
 }

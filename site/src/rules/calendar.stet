@@ -14,7 +14,9 @@ pub data Move { stay: Size, to: Room }
 
 // The stays are in the order in which they were booked.
 pub type Calendar { pub readonly stays: List<Stay>, pub readonly closures: List<Closure> }
+  // allow(slow-guard): a year has only 3,285 room-nights to fill, and usually about 500 stays.
   claim is_never_double_booked(@stays)
+  // allow(slow-guard): the closures share those same room-nights.
   claim every stay in @stays { not is_closed(@closures, stay.room, stay.span) }
 
 pub Calendar is Json

@@ -7,9 +7,7 @@ import ./dates { Span }
 import ./house { Minimums, Room, RoomType, Source }
 import ./inquiries { Inquiry }
 
-pub const columns: List<Text> = [
-  "kind", "name", "room", "arrival", "nights", "source", "chose_room",
-]
+const columns: List<Text> = ["kind", "name", "room", "arrival", "nights", "source", "chose_room"]
 
 // Every inquiry is searched again after each change, so many more than this would stall the page.
 const most_refusals = 1000

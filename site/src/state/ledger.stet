@@ -11,7 +11,7 @@ const first_seed = 15
 var history = undo.History<Books>.new(max_steps: 100)
 
 // Undo would erase another tab's work, so a change from outside ends the history.
-live store = storage.slot("books", made_up.year(first_seed), on.outside_change: forget_history())
+live store = storage.slot("books", first_year(), on.outside_change: forget_history())
 
 pub live books = @store.value
 pub live findings = Survey.of(@books.calendar, @books.minimums)
@@ -19,6 +19,8 @@ pub live losses = @findings.gaps.flat_map(losses_in)
 pub live refusals = @books.refusals()
 pub live can_undo = @history.can_undo()
 pub live can_redo = @history.can_redo()
+
+pub fn first_year() -> Books { made_up.year(first_seed) }
 
 // Replaces the books as one step that can be undone, and says what was done.
 pub fn change_to(next: Books, message: Str) {

@@ -4,7 +4,7 @@ import ../rules/dates
 import ../rules/house { Room }
 import ../state/ledger
 
-pub view Masthead() {
+pub view Masthead(on.open_data) {
   <header>
     <Icon name={icons.moon_star}/>
     <hgroup>
@@ -30,6 +30,7 @@ pub view Masthead() {
       >
         <Icon name={icons.redo_2}/>
       </button>
+      <button class="ghost" on.click={on.open_data()}><Icon name={icons.database}/>"Data"</button>
     </div>
   </header>
 }
