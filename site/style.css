@@ -1,6 +1,6 @@
 @import "stet/look";
 
-@palette { color: #3d4fb8; gray: warm }
+@palette { color: #3d4fb8 }
 
 :root {
   --font-heading: "Iowan Old Style", "Palatino Linotype", Palatino, Georgia, "Liberation Serif", serif;
@@ -22,7 +22,7 @@
 [data-cause="source"] { --cause: var(--source); }
 [data-cause="assignment"] { --cause: var(--assignment); }
 
-body { background: var(--paper); }
+html, body { background: var(--paper); }
 
 .page-width { box-sizing: border-box; max-width: 1440px; margin-inline: auto; padding-inline: 24px; }
 
@@ -49,8 +49,8 @@ main.page-width { display: grid; grid-template-columns: minmax(0, 1fr); gap: 10p
 .hint { margin: 0; padding: 8px 14px 2px; color: var(--muted-foreground); font-size: 0.78rem; }
 .cause-badge { background: color-mix(in srgb, var(--cause) 32%, transparent); color: var(--foreground); }
 
-.list-table { flex: 1; min-height: 0; border: 0; border-radius: 0; font-size: 0.85rem; }
-.list-table :is(td, th) { padding-inline: 7px; }
+.list-table { --background: var(--panel); flex: 1; min-height: 0; border: 0; border-radius: 0; font-size: 0.85rem; }
+.list-table :is(td, th) { padding-inline: 5px; }
 .list-table :is(td, th):first-child { padding-left: 14px; }
 .list-table .row-link { display: grid; gap: 0; padding: 0; line-height: 1.3; text-align: start; white-space: nowrap; }
 .list-table .row-link small { color: var(--muted-foreground); font-weight: 400; }

@@ -1,6 +1,8 @@
 // A guesthouse's dashboard of the gaps between guests that are too short to sell.
 import widgets/toasts
 import widgets/tooltips
+import ./state/selection
+import ./views/about { About }
 import ./views/charts { Charts, Picks }
 import ./views/data_dialog { DataDialog }
 import ./views/details { Details }
@@ -10,28 +12,33 @@ import ./views/masthead { Masthead }
 import ./views/minimums { MinimumStays }
 import ./views/room_calendar { RoomCalendar }
 
-view Page() {
-  var is_data_open = false
+type Overlay = data | about
 
-  <div class="night">
-    <div class="page-width">
-      <Masthead on.open_data={@is_data_open = true}/>
-      <Headline/>
+view Page() {
+  var overlay: Overlay? = none
+
+  <div on.keydown.escape={selection.clear()}>
+    <div class="night">
+      <div class="page-width">
+        <Masthead on.open_data={@overlay = :data} on.open_about={@overlay = :about}/>
+        <Headline/>
+      </div>
     </div>
+    <main class="page-width">
+      <Charts/>
+      <div class="controls">
+        <Picks/>
+        <MinimumStays/>
+      </div>
+      <div class="workbench">
+        <RoomCalendar/>
+        <Details/>
+        <Lists/>
+      </div>
+    </main>
+    if @overlay == :data { <DataDialog on.close={@overlay = none}/> }
+    if @overlay == :about { <About on.close={@overlay = none}/> }
+    <toasts.ToastList/>
+    <tooltips.Tooltips/>
   </div>
-  <main class="page-width">
-    <Charts/>
-    <div class="controls">
-      <Picks/>
-      <MinimumStays/>
-    </div>
-    <div class="workbench">
-      <RoomCalendar/>
-      <Details/>
-      <Lists/>
-    </div>
-  </main>
-  if @is_data_open { <DataDialog on.close={@is_data_open = false}/> }
-  <toasts.ToastList/>
-  <tooltips.Tooltips/>
 }

@@ -1,7 +1,7 @@
-import test_tabs { BrowserTab, css }
+import test_tabs { BrowserTab, css, open_tab, role }
 import ./rules/books { Books }
 import ./rules/sketch { sketch }
-import ./sample { open_books, open_sample }
+import ./sample { open_books, open_sample, select }
 
 with test_tabs
 
@@ -51,4 +51,30 @@ test "a gap between two closures gets a bar of its own" {
   tab = open_books(Books { calendar: sketch(["#.#"]), refused: [] })
   tab.click("No booking: €80")
   expect total(tab) == ["€80"]
+}
+
+test "Escape closes the explanation first, and then the selection" {
+  tab = open_sample()
+  select(tab, "Weeks")
+  tab.click("How it works")
+  expect tab.is_visible(role(:dialog))
+  tab.press("escape")
+  expect not tab.is_visible(role(:dialog)) and tab.is_visible("Weeks wanted 7 nights")
+  tab.press("escape")
+  expect not tab.is_visible("Weeks wanted 7 nights")
+}
+
+test "the page fits a phone, with a shuffle on show" {
+  tab = open_tab("/")
+  tab.resize(360, 740)
+  tab.click("Show the biggest missed booking")
+  expect not tab.overflows_horizontally(css("html"))
+  expect not tab.overflows_horizontally(css(".list-table"))
+  tab.click(css("[role=tab]", showing: "Gaps"))
+  expect not tab.overflows_horizontally(css(".list-table"))
+}
+
+test "nothing breaks under random use" {
+  set_time_limit(120s)
+  open_sample().run_random_steps(150)
 }

@@ -23,9 +23,9 @@ fn row_for(gap: Gap) -> Row {
 
 pub view GapList() {
   live columns = [
-    column("arrival", "Gap", width: 165),
-    column("worth", "Worth", width: 85),
-    column("cause", "Cause", width: 130),
+    column("arrival", "Gap", width: 142),
+    column("worth", "Worth", width: 72),
+    column("cause", "Cause", width: 118),
   ]
   live table = data_table.table(
     focus.gaps.map(row_for),

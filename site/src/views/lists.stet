@@ -27,11 +27,11 @@ pub view Lists() {
     <tabs.Panel id="lists">
       match @listing {
         :refusals => {
-          <p class="hint">"Select one to see whether moving other guests would have made space."</p>
+          <p class="hint">"Select one to see if a shuffle would have made space."</p>
           <RefusalList/>
         }
         :gaps => {
-          <p class="hint">"Select one, here or on the calendar, to see how it came about."</p>
+          <p class="hint">"Select one, here or on the calendar, to see its cause."</p>
           <GapList/>
         }
       }

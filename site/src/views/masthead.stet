@@ -4,7 +4,7 @@ import ../rules/dates
 import ../rules/house { Room }
 import ../state/ledger
 
-pub view Masthead(on.open_data) {
+pub view Masthead(on.open_data, on.open_about) {
   <header>
     <Icon name={icons.moon_star}/>
     <hgroup>
@@ -31,6 +31,9 @@ pub view Masthead(on.open_data) {
         <Icon name={icons.redo_2}/>
       </button>
       <button class="ghost" on.click={on.open_data()}><Icon name={icons.database}/>"Data"</button>
+      <button class="ghost" on.click={on.open_about()}>
+        <Icon name={icons.info}/>"How it works"
+      </button>
     </div>
   </header>
 }

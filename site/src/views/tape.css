@@ -25,7 +25,7 @@
 }
 
 .day small { display: block; color: var(--muted-foreground); font-size: 0.66rem; }
-.weekend { background: color-mix(in srgb, var(--night-muted) 13%, transparent); }
+.weekend { background: light-dark(#b4bddf22, #b4bddf0d); }
 
 /* A night that's filtered out is veiled, along with whatever is on it. */
 .day.left-out::after {
