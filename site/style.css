@@ -50,9 +50,11 @@ main.page-width { display: grid; grid-template-columns: minmax(0, 1fr); gap: 10p
 .cause-badge { background: color-mix(in srgb, var(--cause) 32%, transparent); color: var(--foreground); }
 
 .list-table { --background: var(--panel); flex: 1; min-height: 0; border: 0; border-radius: 0; font-size: 0.85rem; }
-.list-table :is(td, th) { padding-inline: 5px; }
+.list-table :is(td, th) { padding-inline: 7px; }
 .list-table :is(td, th):first-child { padding-left: 14px; }
-.list-table .row-link { display: grid; gap: 0; padding: 0; line-height: 1.3; text-align: start; white-space: nowrap; }
+.list-table .badge { margin: 0; }
+.list-table .row-link { display: grid; grid-template-columns: minmax(0, 1fr); width: 100%; gap: 0; padding: 0; line-height: 1.3; text-align: start; white-space: nowrap; }
+.list-table .row-link span { overflow: hidden; text-overflow: ellipsis; }
 .list-table .row-link small { color: var(--muted-foreground); font-weight: 400; }
 
 /* The number of a move, which is the same in the list and on the calendar. */

@@ -6,7 +6,8 @@ import ../rules/books { Books }
 import ../rules/made_up
 import ../rules/survey { Survey, losses_in }
 
-const first_seed = 15
+// This year was picked because it has a long shuffle to show, and a guest who blocks another.
+const first_seed = 10
 
 var history = undo.History<Books>.new(max_steps: 100)
 

@@ -1,6 +1,7 @@
 .charts { display: grid; grid-template-columns: 4fr 6fr 3.4fr 4.4fr; gap: 14px; }
 .chart { margin: 0; padding: 12px 10px 6px; }
 figcaption { padding-inline: 6px; font-weight: 600; color: var(--foreground); font-size: 0.9rem; }
+figcaption small { color: var(--muted-foreground); font-size: 0.74rem; font-weight: 400; }
 .bars { display: flex; height: 138px; }
 
 .bar {

@@ -40,7 +40,10 @@ view BarChart(chart: Chart) {
   live tallest = @bars.map(bar => bar.euros()).max() else 0
 
   <figure class="panel chart" data-chart={chart.name}>
-    <figcaption>{chart.title}</figcaption>
+    <figcaption>
+      {chart.title}
+      if chart is :source { <small>" of the stay that left the gap"</small> }
+    </figcaption>
     <div class="bars">
       for bar in @bars key bar.pick.label() { <Column bar={bar} tallest={@tallest}/> }
     </div>

@@ -23,9 +23,9 @@ fn row_for(gap: Gap) -> Row {
 
 pub view GapList() {
   live columns = [
-    column("arrival", "Gap", width: 142),
+    column("arrival", "Gap"),
     column("worth", "Worth", width: 72),
-    column("cause", "Cause", width: 118),
+    column("cause", "Cause", width: 124),
   ]
   live table = data_table.table(
     focus.gaps.map(row_for),

@@ -10,7 +10,8 @@ import ./layout { Layout, Row, left, row_height }
 
 data Arrow { span: Span, from: Row, to: Row, is_newcomer: Bool = false }
 
-const arrow_spacing = 9
+const arrow_inset = 6
+const arrow_spacing = 10
 
 pub view Proposal(rows: Layout) {
   if selection.refusal is some(refusal) {
@@ -75,7 +76,7 @@ view Arrows(rows: Layout) {
 
       // An arrow starts at the end of its stay, clear of the name and of other arrows.
       crowd = @arrows[..i].count(other => other.span.end == arrow.span.end)
-      x = left(arrow.span.end) - arrow_spacing * (crowd + 1)
+      x = left(arrow.span.end) - arrow_inset - arrow_spacing * crowd
       <Pointer
         x={x}
         from={from + row_height / 2}
@@ -87,11 +88,12 @@ view Arrows(rows: Layout) {
 }
 
 view Pointer(x: Int, from: Int, to: Int, is_newcomer: Bool) {
-  head = if to > from { to - 7 } else { to + 7 }
+  direction = if to > from { 1 } else { -1 }
+  head = to - 11 * direction
 
   <g class={if is_newcomer { "arrow newcomer" } else { "arrow" }}>
     <line class="halo" x1={x} y1={from} x2={x} y2={head}/>
-    <polygon points="{x - 5},{head} {x + 5},{head} {x},{to + (to - head) / 3}"/>
+    <polygon points="{x - 5},{head} {x + 5},{head} {x},{head + 9 * direction}"/>
     <line class="shaft" x1={x} y1={from} x2={x} y2={head}/>
     <circle cx={x} cy={from} r="3"/>
   </g>

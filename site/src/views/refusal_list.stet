@@ -23,9 +23,9 @@ fn row_for(refusal: Refusal) -> Row {
 
 pub view RefusalList() {
   live columns = [
-    column("arrival", "Inquiry", width: 160),
+    column("arrival", "Inquiry"),
     column("worth", "Worth", width: 78),
-    column("outcome", "Verdict", width: 94),
+    column("outcome", "Verdict", width: 100),
   ]
   live table = data_table.table(
     focus.refusals.map(row_for),
