@@ -1,8 +1,8 @@
 // Who has which room on which nights. A Calendar can only be changed by the functions here, so its
 // claims hold for every calendar on the page.
 import json { Json }
-import ./dates { Span }
-import ./house { Room, Source }
+import ./dates { Night, Span }
+import ./house { Room, RoomType, Source }
 
 // A stay has one room for all of its nights, so there's no way to write down a split one.
 pub data Stay { guest: Text, room: Room, span: Span, source: Source, chose_room: Bool = false }
@@ -39,6 +39,11 @@ pub fn Calendar.new() -> Calendar { Calendar { stays: [], closures: [] } }
 
 pub fn Calendar.is_free(self, room: Room, span: Span) -> Bool {
   not is_sold(@stays, room, span) and not is_closed(@closures, room, span)
+}
+
+// Returns the rooms of one type that are free on this night.
+pub fn Calendar.empty_rooms(self, room_type: RoomType, night: Night) -> List<Room> {
+  room_type.rooms().filter(room => @is_free(room, Span { first: night, end: night + 1 }))
 }
 
 // Returns false if the room isn't free.

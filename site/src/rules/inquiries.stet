@@ -80,11 +80,9 @@ fn stay_for(inquiry: Inquiry, plan: Plan) -> Stay {
 
 // The wanted nights on which every room of the type is sold or closed.
 fn full_nights(calendar: Calendar, inquiry: Inquiry) -> List<Int> {
-  rooms = inquiry.room_type.rooms()
   var full = List<Int>()
   for night in inquiry.span.first..inquiry.span.end {
-    span = Span { first: night, end: night + 1 }
-    if not rooms.any(room => calendar.is_free(room, span)) { full.push(night) }
+    if calendar.empty_rooms(inquiry.room_type, night).is_empty() { full.push(night) }
   }
 
   full

@@ -10,6 +10,7 @@ import ../state/viewport
 import ./explanations
 import ./gap_list { CauseBadge }
 import ./refusal_list { OutcomeBadge }
+import ./vacancies { Vacancies }
 import ./words
 
 pub view Details() {
@@ -77,6 +78,8 @@ view RefusalDetails(refusal: Refusal) {
       label="Book {inquiry.guest} in"
       done="{inquiry.guest} is booked into {plan.room.label}."
     />
+  } else if refusal.verdict is not :too_short(_) {
+    <Vacancies inquiry={inquiry}/>
   }
 }
 

@@ -53,3 +53,15 @@ test "a guest who chose their room is named, and isn't moved" {
 test "closures can be what's in the way" {
   expect verdict(open_case(["##..", "..##"], 0, 4)).contains("closures mean")
 }
+
+test "an inquiry that didn't fit shows the empty rooms night by night, and any of another type" {
+  tab = open_sample()
+  select(tab, "Late")
+  expect tab.texts(css(".vacancies small")) == ["28 Feb", "1 Mar", "2 Mar", "3 Mar"]
+  expect tab.texts(css(".vacancies b")) == ["full", "full", "1 empty", "1 empty"]
+  expect tab.is_visible("They could have been offered another type of room: Fern or Clover.")
+
+  full = open_case(["aaaaaa"], 0, 6)
+  expect verdict(full).contains("sold or closed on 6 of those nights,")
+  expect full.is_visible("No room of another type was free for the whole stay either.")
+}

@@ -15,7 +15,12 @@ pub fn of_verdict(books: Books, verdict: Verdict) -> Text {
       "The minimum stay was {words.nights(minimum)}, and no shuffle changes that."
     }
     :full(nights) => {
-      dates = words.listed(nights.map(night => words.date(night)))
+      dates = if nights.size > 4 {
+        "{nights.size} of those nights"
+      } else {
+        words.listed(nights.map(night => words.date(night)))
+      }
+
       "Every room of this type was sold or closed on {dates}, so no shuffle could have made space."
     }
     :held_by(stays) => {
