@@ -7,7 +7,9 @@
   --night: #161d3a;
   --night-muted: #b4bddf;
   --paper: light-dark(#f6f3ec, #11131c);
-  --panel: light-dark(#fff, #1b1e2b);
+  --panel: var(--background);
+  --background: light-dark(#fff, #1b1e2b);
+  --muted: light-dark(#f3f4f9, #24283a);
   --sold: light-dark(#d8def2, #343d63);
   --sold-ink: light-dark(#2c3663, #d5dcf7);
   --closed: repeating-linear-gradient(135deg, #8884 0 2px, #8881 2px 6px);
@@ -49,7 +51,7 @@ main.page-width { display: grid; grid-template-columns: minmax(0, 1fr); gap: 10p
 .hint { margin: 0; padding: 8px 14px 2px; color: var(--muted-foreground); font-size: 0.78rem; }
 .cause-badge { background: color-mix(in srgb, var(--cause) 32%, transparent); color: var(--foreground); }
 
-.list-table { --background: var(--panel); flex: 1; min-height: 0; border: 0; border-radius: 0; font-size: 0.85rem; }
+.list-table { flex: 1; min-height: 0; border: 0; border-radius: 0; font-size: 0.85rem; }
 .list-table :is(td, th) { padding-inline: 7px; }
 .list-table :is(td, th):first-child { padding-left: 14px; }
 .list-table .badge { margin: 0; }
