@@ -1,7 +1,7 @@
 // Decides whether a refused inquiry could have been taken, and how.
 import ./calendar { Calendar, Stay, is_fair }
 import ./dates { Span }
-import ./house { Minimum, Minimums, RoomType, Source }
+import ./house { Minimum, Minimums, Room, RoomType, Source }
 import ./search { Plan }
 
 pub data Inquiry { guest: Text, room_type: RoomType, span: Span, source: Source }
@@ -34,6 +34,13 @@ pub fn Verdict.outcome(self) -> Outcome {
 // The list price of the whole stay, in euros.
 pub fn Inquiry.worth(self) -> Int { house.price_of_span(@room_type, @span) }
 
+spec fn is_full_on(calendar: Calendar, inquiry: Inquiry, night: Int) -> Bool {
+  inquiry.span.has(night) and every room: Room {
+    room.room_type != inquiry.room_type
+      or not calendar.is_free(room, Span { first: night, end: night + 1 })
+  }
+}
+
 pub fn judge(calendar: Calendar, minimums: Minimums, inquiry: Inquiry) -> Verdict {
   // Every plan that's proposed is fair to the guests, and leaves the right kind of room free.
   claim if result is :fits(plan) {
@@ -44,6 +51,11 @@ pub fn judge(calendar: Calendar, minimums: Minimums, inquiry: Inquiry) -> Verdic
   }
 
   claim (result is :too_short(_)) == (inquiry.span.size() < minimums.on(inquiry.span.first))
+
+  // Nobody is told that the house was full on a night when a room of their type was free.
+  claim if result is :full(nights) {
+    not nights.is_empty() and every night in nights { is_full_on(calendar, inquiry, night) }
+  }
 
   minimum = minimums.on(inquiry.span.first)
   if inquiry.span.size() < minimum { return :too_short(minimum) }

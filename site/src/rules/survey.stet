@@ -14,6 +14,10 @@ pub data Loss { room: Room, night: Night, cause: Cause, source: Source? }
 pub data Census { sold: Int = 0, closed: Int = 0, stranded: Int = 0, open: Int = 0 }
 
 pub fn Survey.of(calendar: Calendar, minimums: Minimums) -> Survey {
+  claim every room: Room {
+    result.states[Int(room)] == nights.states_of(calendar, minimums, room)
+  }
+
   states = Room.all.map(room => nights.states_of(calendar, minimums, room))
   var gaps = List<Gap>()
   for i, room in Room.all {

@@ -13,21 +13,20 @@ pub data Swap { moves: List<Move>, nights_freed: Int }
 // Returns the smallest swap that closes the gap, and doesn't just strand its nights somewhere else.
 pub fn closing_swap(calendar: Calendar, minimums: Minimums, room: Room, gap: Span) -> Swap? {
   claim if result is some(swap) {
-    calendar.shuffled(swap.moves) is some(after) and is_fair(calendar, after)
+    calendar.shuffled(swap.moves) is some(after)
+      and is_fair(calendar, after)
+      and not states_of(after, minimums, room)[gap.first..gap.end].has(:stranded)
   }
 
-  var best: Swap? = none
   for moves in candidates(calendar, room, gap) {
     after = calendar.shuffled(moves) else continue
     if states_of(after, minimums, room)[gap.first..gap.end].has(:stranded) { continue }
     rooms = [room, moves[0].to]
     nights_freed = stranded_in(calendar, minimums, rooms) - stranded_in(after, minimums, rooms)
-    if nights_freed < gap.size() { continue }
-    best = Swap { moves, nights_freed }
-    break
+    if nights_freed >= gap.size() { return Swap { moves, nights_freed } }
   }
 
-  best
+  none
 }
 
 // The stays that touch a gap on either side, in the order in which they were booked. A gap's last
