@@ -13,6 +13,10 @@ test "the headline gives the money, and splits it by cause" {
   expect tab.is_visible("stranded at list prices, on 4 nights in 3 gaps too short to sell")
   expect tab.texts(css(".cause strong")) == ["€320", "€125", "€80"]
   expect tab.texts(css(".cause small")) == ["2 nights", "1 night", "1 night"]
+
+  // Minimum stays have 320 of the 525 euros.
+  share = tab.attribute(css(".cause[data-cause=minimum] .share span"), "style") else ""
+  expect share.contains("60.9")
 }
 
 test "each chart splits the same money" {

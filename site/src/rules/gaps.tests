@@ -33,6 +33,10 @@ test "a swap that only moves the gap to another room doesn't count" {
   expect gap_in(["AA.bb..", "CC....."]).cause() == :minimum
 }
 
+test "nor does one that leaves part of the gap in another room" {
+  expect gap_in(["AAAA..bbbb....", "CCCCC........."], first: july).swap is none
+}
+
 test "chosen rooms, closures and other types of room are no way out" {
   expect gap_in(["AA.BB..", "CCC...."]).swap is none
   expect gap_in(["AA.bb..", "CCC##.."]).swap is none

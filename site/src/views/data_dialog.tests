@@ -46,7 +46,8 @@ test "a downloaded year can be opened again" {
   tab.click("Make up another year")
   expect money(tab) != "€525"
   tab.click("Data")
-  open_file(tab, saved)
+  tab.add_file("saved.csv", "text/csv", saved)
+  tab.type(css("input[type=file]"), "saved.csv")
   expect money(tab) == "€525" and tab.texts(css(".row-link b")) == ["Weeks", "Brief", "Late"]
 }
 

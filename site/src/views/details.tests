@@ -1,5 +1,7 @@
 import test_tabs { BrowserTab, css }
-import ../sample { open_case, open_sample, select }
+import ../rules/dates { Span }
+import ../rules/inquiries { Inquiry }
+import ../sample { open_books, open_case, open_sample, sample_books, select }
 
 with test_tabs
 
@@ -64,4 +66,14 @@ test "an inquiry that didn't fit shows the empty rooms night by night, and any o
   full = open_case(["aaaaaa"], 0, 6)
   expect verdict(full).contains("sold or closed on 6 of those nights,")
   expect full.is_visible("No room of another type was free for the whole stay either.")
+}
+
+test "the biggest missed booking is the dearest that a shuffle would have fitted" {
+  var books = sample_books()
+  weeks = copy books.refused[0]
+  books.refused.insert(0, Inquiry { ..weeks, guest: "Less", span: Span { first: 55, end: 59 } })
+  books.refused.push(Inquiry { ..weeks, guest: "More", room_type: :loft })
+  tab = open_books(books)
+  tab.click("Show the biggest missed booking")
+  expect tab.is_visible("Weeks wanted 7 nights")
 }

@@ -1,4 +1,4 @@
-import test_tabs { BrowserTab, css }
+import test_tabs { BrowserTab, css, wait }
 import ../sample { drawn, open_case, open_sample, row_at, select }
 
 with test_tabs
@@ -21,6 +21,10 @@ test "each move is drawn as an arrow, and the preview puts everyone in their new
   expect tab.texts(css(".moving")) == ["1 b", "2 c", "3 d"]
   expect drawn(tab, css(".wanted")) == "Garden double 0..4"
   expect stay(tab, "b") == "Clover 3..6"
+
+  // The first arrow starts on b's last night, which is February 28.
+  x = tab.attribute(css(".arrow:first-of-type .shaft"), "x1")?.to_int() else 0
+  expect x / 28 == 58
 
   tab.click("After")
   expect drawn(tab, css(".wanted")) == "Clover 0..4"
@@ -64,4 +68,14 @@ test "filtering out the selected inquiry's rooms ends the selection" {
   tab.click("Sea view: €125")
   tab.click("Remove Garden double")
   expect not tab.is_visible("Weeks wanted 7 nights")
+}
+
+test "selecting an inquiry scrolls the calendar to it" {
+  tab = open_sample()
+  tab.click("Go to October")
+  wait(100ms)
+  expect not tab.bounding_box(css(".stay", text: "b")).overlaps(tab.bounding_box(css("#tape")))
+  select(tab, "Weeks")
+  (wanted, tape) = (tab.bounding_box(css(".wanted")), tab.bounding_box(css("#tape")))
+  expect tape.x <= wanted.x and wanted.x + wanted.width <= tape.x + tape.width
 }

@@ -26,6 +26,14 @@ test "stays and gaps are drawn in their rooms, on their nights" {
     == ["February minimum stay 2 nights", "March minimum stay 3 nights"]
 }
 
+test "the columns are dated, and the overview has each stay and stranded night in its place" {
+  tab = open_sample()
+  expect tab.texts(css(".day"))[57..61] == ["Fr 27", "Sa 28", "Su 1", "Mo 2"]
+  expect tab.count(css(".overview .sold")) == 9 and tab.count(css(".overview .light")) == 4
+  expect tab.count(css(".overview .sold[x='53'][y='7'][width='6']")) == 1
+  expect tab.count(css(".overview .light[x='57'][y='4'][data-cause=source]")) == 1
+}
+
 test "the charts filter the calendar" {
   tab = open_sample()
   tab.click("Family loft: €320")
