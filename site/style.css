@@ -26,9 +26,19 @@
 
 html, body { background: var(--paper); }
 
-.page-width { box-sizing: border-box; max-width: 1440px; margin-inline: auto; padding-inline: 24px; }
+.page-width {
+  box-sizing: border-box;
+  max-width: 1440px;
+  margin-inline: auto;
+  padding-inline: 24px;
+}
 
-main.page-width { display: grid; grid-template-columns: minmax(0, 1fr); gap: 10px; padding-block: 14px 32px; }
+main.page-width {
+  display: grid;
+  grid-template-columns: minmax(0, 1fr);
+  gap: 10px;
+  padding-block: 14px 32px;
+}
 
 .night {
   color-scheme: dark;
@@ -37,25 +47,60 @@ main.page-width { display: grid; grid-template-columns: minmax(0, 1fr); gap: 10p
   color: white;
 }
 
-.panel { min-width: 0; border: 1px solid var(--border); border-radius: 12px; background: var(--panel); }
+.panel {
+  min-width: 0;
+  border: 1px solid var(--border);
+  border-radius: 12px;
+  background: var(--panel);
+}
 
 .controls { display: flex; flex-wrap: wrap; gap: 6px 24px; justify-content: space-between; }
 
 .workbench { display: grid; grid-template: auto 1fr / minmax(0, 1fr) 400px; gap: 14px; }
 
 /* The lists take their height from the column beside them, and scroll within it. */
-.lists { display: flex; flex-direction: column; grid-area: 1 / 2 / 3; contain: size; overflow: hidden; }
+.lists {
+  display: flex;
+  flex-direction: column;
+  grid-area: 1 / 2 / 3;
+  contain: size;
+  overflow: hidden;
+}
 
 .lists [role="tablist"] { flex: none; padding: 4px 14px 0; }
-.lists [role="tabpanel"] { display: flex; flex: 1; flex-direction: column; min-height: 0; margin: 0; padding: 0; }
+
+.lists [role="tabpanel"] {
+  display: flex;
+  flex: 1;
+  flex-direction: column;
+  min-height: 0;
+  margin: 0;
+  padding: 0;
+}
+
 .hint { margin: 0; padding: 8px 14px 2px; color: var(--muted-foreground); font-size: 0.78rem; }
-.cause-badge { background: color-mix(in srgb, var(--cause) 32%, transparent); color: var(--foreground); }
+
+.cause-badge {
+  background: color-mix(in srgb, var(--cause) 32%, transparent);
+  color: var(--foreground);
+}
 
 .list-table { flex: 1; min-height: 0; border: 0; border-radius: 0; font-size: 0.85rem; }
 .list-table :is(td, th) { padding-inline: 7px; }
 .list-table :is(td, th):first-child { padding-left: 14px; }
 .list-table .badge { margin: 0; }
-.list-table .row-link { display: grid; grid-template-columns: minmax(0, 1fr); width: 100%; gap: 0; padding: 0; line-height: 1.3; text-align: start; white-space: nowrap; }
+
+.list-table .row-link {
+  display: grid;
+  grid-template-columns: minmax(0, 1fr);
+  width: 100%;
+  gap: 0;
+  padding: 0;
+  line-height: 1.3;
+  text-align: start;
+  white-space: nowrap;
+}
+
 .list-table .row-link span { overflow: hidden; text-overflow: ellipsis; }
 .list-table .row-link small { color: var(--muted-foreground); font-weight: 400; }
 

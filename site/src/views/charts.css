@@ -43,7 +43,15 @@ figcaption small { color: var(--muted-foreground); font-size: 0.74rem; font-weig
   white-space: normal;
 }
 
-.picks { display: flex; flex-wrap: wrap; gap: 6px; align-items: center; min-height: 30px; outline: none; }
+.picks {
+  display: flex;
+  flex-wrap: wrap;
+  gap: 6px;
+  align-items: center;
+  min-height: 30px;
+  outline: none;
+}
+
 .picks p { margin: 0; color: var(--muted-foreground); font-size: 0.85rem; }
 .picks button:not(.link) { border-radius: 999px; background: var(--selected); }
 

@@ -1,4 +1,13 @@
-#details { display: flex; flex-direction: column; gap: 8px; min-height: 216px; padding: 12px 16px 14px; outline: none; scroll-margin-bottom: 10px; }
+#details {
+  display: flex;
+  flex-direction: column;
+  gap: 8px;
+  min-height: 216px;
+  padding: 12px 16px 14px;
+  outline: none;
+  scroll-margin-bottom: 10px;
+}
+
 h2 { margin: 0; font: 600 1.35rem/1.2 var(--font-heading); }
 p { margin: 0; }
 
@@ -6,12 +15,30 @@ header { display: flex; gap: 10px; align-items: center; }
 header button { margin-left: auto; }
 .facts { margin-top: -8px; color: var(--muted-foreground); font-size: 0.85rem; }
 
-.invitation { display: grid; gap: 10px; justify-items: center; max-width: 33rem; margin: auto; text-align: center; }
+.invitation {
+  display: grid;
+  gap: 10px;
+  justify-items: center;
+  max-width: 33rem;
+  margin: auto;
+  text-align: center;
+}
 
 .moves { display: flex; flex-wrap: wrap; gap: 6px; margin: 0; padding: 0; list-style: none; }
 .moves:empty { display: none; }
 .moves li { margin: 0; }
-.moves button { display: flex; gap: 7px; align-items: center; margin: 0; padding: 4px 10px 4px 6px; border-radius: 8px; background: var(--muted); font-size: 0.85rem; }
+
+.moves button {
+  display: flex;
+  gap: 7px;
+  align-items: center;
+  margin: 0;
+  padding: 4px 10px 4px 6px;
+  border-radius: 8px;
+  background: var(--muted);
+  font-size: 0.85rem;
+}
+
 .moves small { color: var(--muted-foreground); }
 
 footer { display: flex; flex-wrap: wrap; gap: 8px 12px; align-items: center; margin-top: auto; }

@@ -5,8 +5,21 @@
 }
 
 .total { align-self: center; padding-right: 12px; }
-.amount { margin: 0; font: 600 3.6rem/1 var(--font-heading); color: #fff3d6; letter-spacing: -0.02em; }
-.extent { margin: 8px 0 0; text-wrap: balance; color: var(--night-muted); font-size: 1rem; line-height: 1.4; }
+
+.amount {
+  margin: 0;
+  font: 600 3.6rem/1 var(--font-heading);
+  color: #fff3d6;
+  letter-spacing: -0.02em;
+}
+
+.extent {
+  margin: 8px 0 0;
+  text-wrap: balance;
+  color: var(--night-muted);
+  font-size: 1rem;
+  line-height: 1.4;
+}
 
 .cause {
   display: grid;
@@ -28,9 +41,23 @@
 .name { display: flex; gap: 7px; align-items: center; font-weight: 600; color: var(--cause); }
 .figures { display: flex; gap: 8px; align-items: baseline; }
 .figures strong { font: 600 1.6rem/1.1 var(--font-heading); }
-.figures small, .meaning { color: var(--night-muted); font-size: 0.8rem; line-height: 1.35; text-wrap: pretty; }
+
+.figures small, .meaning {
+  color: var(--night-muted);
+  font-size: 0.8rem;
+  line-height: 1.35;
+  text-wrap: pretty;
+}
+
 .share { height: 4px; border-radius: 2px; background: #ffffff1f; }
-.share span { display: block; height: 100%; border-radius: 2px; background: var(--cause); transition: width 0.3s; }
+
+.share span {
+  display: block;
+  height: 100%;
+  border-radius: 2px;
+  background: var(--cause);
+  transition: width 0.3s;
+}
 
 @media (max-width: 900px) {
   .headline { grid-template-columns: repeat(3, 1fr); }

@@ -1,5 +1,21 @@
-.overview { position: relative; margin: 0 14px 6px; border-radius: 8px; background: var(--night); overflow: hidden; }
-svg { display: block; width: 100%; height: 45px; margin-top: 6px; cursor: ew-resize; touch-action: pan-y; user-select: none; }
+.overview {
+  position: relative;
+  margin: 0 14px 6px;
+  border-radius: 8px;
+  background: var(--night);
+  overflow: hidden;
+}
+
+svg {
+  display: block;
+  width: 100%;
+  height: 45px;
+  margin-top: 6px;
+  cursor: ew-resize;
+  touch-action: pan-y;
+  user-select: none;
+}
+
 .sold { fill: #333f78; }
 .light { fill: var(--cause); }
 
@@ -13,5 +29,17 @@ svg { display: block; width: 100%; height: 45px; margin-top: 6px; cursor: ew-res
 }
 
 nav { display: flex; gap: 0; }
-nav button { flex-basis: 0; justify-content: center; min-width: 0; min-height: 24px; padding: 0; color: var(--night-muted); font-size: 0.72rem; text-align: center; outline-offset: -2px; }
+
+nav button {
+  flex-basis: 0;
+  justify-content: center;
+  min-width: 0;
+  min-height: 24px;
+  padding: 0;
+  color: var(--night-muted);
+  font-size: 0.72rem;
+  text-align: center;
+  outline-offset: -2px;
+}
+
 nav button:hover { background: #ffffff1c; color: white; }

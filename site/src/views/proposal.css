@@ -6,9 +6,21 @@
   pointer-events: none;
 }
 
-.full { border: 2px solid var(--destructive); background: color-mix(in srgb, var(--destructive) 22%, transparent); }
+.full {
+  border: 2px solid var(--destructive);
+  background: color-mix(in srgb, var(--destructive) 22%, transparent);
+}
 
-.arrows { position: absolute; z-index: 5; top: 0; left: 0; max-width: none; pointer-events: none; animation: appear 0.5s; }
+.arrows {
+  position: absolute;
+  z-index: 5;
+  top: 0;
+  left: 0;
+  max-width: none;
+  pointer-events: none;
+  animation: appear 0.5s;
+}
+
 .arrow { color: var(--move); fill: currentColor; }
 .newcomer { color: var(--primary-text); }
 .shaft { stroke: currentColor; stroke-width: 2; }

@@ -1,7 +1,19 @@
-.tape { --ruler: 58px; display: grid; grid-template-columns: 112px minmax(0, 1fr); font-size: 0.76rem; }
+.tape {
+  --ruler: 58px;
+  display: grid;
+  grid-template-columns: 112px minmax(0, 1fr);
+  font-size: 0.76rem;
+}
 
 .names { padding-top: var(--ruler); border-right: 1px solid var(--border); }
-.names div { height: var(--row-height); padding-left: 14px; line-height: var(--row-height); white-space: nowrap; }
+
+.names div {
+  height: var(--row-height);
+  padding-left: 14px;
+  line-height: var(--row-height);
+  white-space: nowrap;
+}
+
 .type-name { background: var(--muted); font-weight: 600; }
 .room-name { color: var(--muted-foreground); font-size: 0.82rem; }
 
@@ -10,7 +22,15 @@
 
 .months { display: flex; height: 24px; line-height: 24px; }
 .months div { flex: none; box-shadow: -1px 0 var(--input); }
-.months span { position: sticky; left: 0; display: inline-block; padding-inline: 8px; color: var(--muted-foreground); }
+
+.months span {
+  position: sticky;
+  left: 0;
+  display: inline-block;
+  padding-inline: 8px;
+  color: var(--muted-foreground);
+}
+
 .months b { margin-right: 4px; color: var(--foreground); font-size: 0.88rem; }
 
 .days { position: absolute; inset: 24px 0 0; display: flex; }
@@ -38,7 +58,12 @@
 }
 
 .rows { position: relative; margin-top: calc(var(--ruler) - 24px); }
-.stripe { height: var(--row-height); border-bottom: 1px solid color-mix(in srgb, var(--border) 55%, transparent); }
+
+.stripe {
+  height: var(--row-height);
+  border-bottom: 1px solid color-mix(in srgb, var(--border) 55%, transparent);
+}
+
 .lane { background: var(--muted); }
 
 @media (max-width: 600px) {
