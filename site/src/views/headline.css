@@ -21,6 +21,8 @@
   line-height: 1.4;
 }
 
+.extent span { white-space: nowrap; }
+
 .cause {
   display: grid;
   grid-template-columns: 1fr;

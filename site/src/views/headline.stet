@@ -14,7 +14,9 @@ pub view Headline() {
     <div class="total" role="status">
       <p class="amount">{words.euros(focus.losses.sum(loss => loss.euros()))}</p>
       <p class="extent">
-        "stranded at list prices, on {words.nights(focus.losses.size)} in "
+        "stranded at list prices, on "
+        <span>{words.nights(focus.losses.size)}</span>
+        " in "
         "{focus.gaps.size.with_noun("gap", "gaps")} too short to sell"
       </p>
     </div>
