@@ -1,6 +1,6 @@
 // All that the page knows about a year. Everything that it shows is worked out from this.
 import json { Json }
-import ./calendar { Calendar, Move, is_fair }
+import ./calendar { Calendar, Move, is_fair, makes_moves }
 import ./house { Minimums }
 import ./inquiries { Inquiry, Verdict }
 import ./search { Plan }
@@ -13,6 +13,13 @@ pub data Refusal { position: Size, inquiry: Inquiry, verdict: Verdict }
 
 // Each inquiry is judged by itself, so two that fit may both be counting on the same nights.
 pub fn Books.refusals(self) -> List<Refusal> {
+  claim result.size == @refused.size
+  claim every i, refusal in result {
+    refusal.position == i
+      and refusal.inquiry == @refused[i]
+      and refusal.verdict == inquiries.judge(@calendar, @minimums, @refused[i])
+  }
+
   List.filled_by(@refused.size, position => {
     inquiry = @refused[position]
     Refusal { position, inquiry, verdict: inquiries.judge(@calendar, @minimums, inquiry) }
@@ -26,6 +33,11 @@ pub fn Books.admitting(self, position: Size, plan: Plan) -> Books? {
     position < @refused.size
       and inquiries.admit(@calendar, @refused[position], plan) == after.calendar
       and after.refused == @refused[..position] + @refused[position + 1..]
+      and after.minimums == @minimums
+  }
+
+  claim if @refused.get(position) is some(inquiry) {
+    (result is none) == (inquiries.admit(@calendar, inquiry, plan) is none)
   }
 
   calendar = try inquiries.admit(@calendar, try @refused.get(position), plan)
@@ -35,7 +47,13 @@ pub fn Books.admitting(self, position: Size, plan: Plan) -> Books? {
 }
 
 pub fn Books.shuffled(self, moves: [Move]) -> Books? {
-  claim if result is some(after) { is_fair(@calendar, after.calendar) }
+  claim (result is none) == (@calendar.shuffled(moves) is none)
+  claim if result is some(after) {
+    is_fair(@calendar, after.calendar)
+      and makes_moves(@calendar, moves, after.calendar)
+      and after.refused == @refused
+      and after.minimums == @minimums
+  }
 
   Books { ..self, calendar: try @calendar.shuffled(moves) }
 }

@@ -1,3 +1,4 @@
+import ./calendar { Stay }
 import ./dates { Span }
 import ./sketch { picture, sketch }
 
@@ -15,4 +16,43 @@ test "an inquiry that's admitted leaves the refused list, and can't be admitted 
   after = books.admitting(1, plan) else panic("the plan works")
   expect picture(after.calendar, 2, 4) == ["AAbb", "nnnn"] and after.refused == [other]
   expect after.admitting(0, plan) is none and after.admitting(1, plan) is none
+}
+
+// Under the usual minimums both of these inquiries are long enough, but here only the second is.
+fn strict_books() -> Books {
+  long = Inquiry {
+    guest: "n",
+    room_type: :garden,
+    span: Span { first: 10, end: 14 },
+    source: :tour,
+  }
+
+  short = Inquiry { ..long, guest: "o", span: Span { first: 10, end: 13 } }
+  minimums = Minimums { winter: 4, spring: 1, summer: 7, autumn: 5 }
+  Books { calendar: sketch(["AA..", "..bb"]), refused: [short, long], minimums }
+}
+
+test "each refusal is judged in its place, under the minimums in the books" {
+  books = strict_books()
+  plan = Plan { room: :clover, moves: [Move { stay: 1, to: :fern }] }
+  expect books.refusals() == [
+    Refusal { position: 0, inquiry: books.refused[0], verdict: :too_short(4) },
+    Refusal { position: 1, inquiry: books.refused[1], verdict: :fits(plan) },
+  ]
+}
+
+test "admitting an inquiry books it as it was asked for, and keeps the minimums" {
+  books = strict_books()
+  plan = Plan { room: :clover, moves: [Move { stay: 1, to: :fern }] }
+  after = books.admitting(1, plan) else panic("the plan works")
+  expect after.calendar.stays.last()
+    == Stay { guest: "n", room: :clover, span: Span { first: 10, end: 14 }, source: :tour }
+  expect after.minimums == books.minimums
+}
+
+test "a shuffle makes its moves, and keeps the refusals and the minimums" {
+  books = strict_books()
+  after = books.shuffled([Move { stay: 1, to: :fern }]) else panic("Fern is free")
+  expect picture(after.calendar, 2, 4) == ["AAbb", "...."]
+  expect after.refused == books.refused and after.minimums == books.minimums
 }

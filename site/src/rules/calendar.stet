@@ -37,12 +37,24 @@ fn is_sold(stays: [Stay], room: Room, span: Span) -> Bool {
 
 pub fn Calendar.new() -> Calendar { Calendar { stays: [], closures: [] } }
 
+// Whether nobody sleeps in a room on this night, and it isn't closed.
+pub spec fn Calendar.is_vacant(self, room: Room, night: Int) -> Bool {
+  (every stay in @stays { stay.room != room or not stay.span.has(night) })
+    and (every closure in @closures { closure.room != room or not closure.span.has(night) })
+}
+
 pub fn Calendar.is_free(self, room: Room, span: Span) -> Bool {
+  claim result == every night in span.first..span.end { @is_vacant(room, night) }
+
   not is_sold(@stays, room, span) and not is_closed(@closures, room, span)
 }
 
 // Returns the rooms of one type that are free on this night.
 pub fn Calendar.empty_rooms(self, room_type: RoomType, night: Night) -> List<Room> {
+  claim every room: Room {
+    result.has(room) == (room.room_type == room_type and @is_vacant(room, night))
+  }
+
   room_type.rooms().filter(room => @is_free(room, Span { first: night, end: night + 1 }))
 }
 
@@ -82,22 +94,47 @@ spec fn is_treated_fairly(before: Stay, after: Stay) -> Bool {
     and (not before.chose_room or after.room == before.room)
 }
 
+// The moves that are listed are made, and no others.
+pub spec fn makes_moves(before: Calendar, moves: [Move], after: Calendar) -> Bool {
+  (every move in moves { after.stays.get(move.stay)?.room == move.to })
+    and every i, stay in before.stays {
+      after.stays.get(i) == stay or moves.any(move => move.stay == i)
+    }
+}
+
 // Makes all of the moves at once. It returns none if that would break a rule, so the searches that
 // propose moves don't have to be trusted.
 pub fn Calendar.shuffled(self, moves: [Move]) -> Calendar? {
-  claim if result is some(after) { is_fair(self, after) }
+  claim if result is some(after) { is_fair(self, after) and makes_moves(self, moves, after) }
 
-  // The moves that are listed are made, and no others.
-  claim if result is some(after) {
-    (every move in moves { after.stays.get(move.stay)?.room == move.to })
-      and (every i, stay in @stays { after.stays[i] == stay or moves.any(move => move.stay == i) })
+  // A shuffle that keeps the rules is never refused.
+  claim every after: Calendar {
+    if is_fair(self, after) and makes_moves(self, moves, after) {
+      result is not none or any move in moves { @stays[move.stay].chose_room }
+    }
   }
 
   var stays = copy @stays
-  for move in moves {
+  for done, move in moves {
+    invariant stays.size == @stays.size
+    invariant every i, stay in stays {
+      stay == Stay { ..@stays[i], room: stay.room }
+        and if moves[..done].any(it => it.stay == i) {
+          moves.any(it => it.stay == i and it.to == stay.room)
+        } else {
+          stay.room == @stays[i].room
+        }
+    }
+
     stay = try @stays.get(move.stay)
     if stay.chose_room or move.to.room_type != stay.room.room_type { return none }
     stays[move.stay].room = move.to
+  }
+
+  prove every after: Calendar {
+    if is_fair(self, after) and makes_moves(self, moves, after) {
+      every i, stay in stays { stay == after.stays[i] }
+    }
   }
 
   if not moves.all(move => has_landed(stays, @closures, move)) { return none }

@@ -1,5 +1,5 @@
 // Decides whether a refused inquiry could have been taken, and how.
-import ./calendar { Calendar, Stay, is_fair }
+import ./calendar { Calendar, Stay, is_fair, makes_moves }
 import ./dates { Span }
 import ./house { Minimum, Minimums, Room, RoomType, Source }
 import ./search { Plan }
@@ -41,15 +41,16 @@ spec fn is_full_on(calendar: Calendar, inquiry: Inquiry, night: Int) -> Bool {
   }
 }
 
-pub fn judge(calendar: Calendar, minimums: Minimums, inquiry: Inquiry) -> Verdict {
-  // Every plan that's proposed is fair to the guests, and leaves the right kind of room free.
-  claim if result is :fits(plan) {
-    calendar.shuffled(plan.moves) is some(after)
-      and is_fair(calendar, after)
-      and after.is_free(plan.room, inquiry.span)
-      and plan.room.room_type == inquiry.room_type
-  }
+// Whether a plan's moves are fair to the guests, and leave the right kind of room free.
+pub spec fn makes_space(calendar: Calendar, inquiry: Inquiry, plan: Plan) -> Bool {
+  calendar.shuffled(plan.moves) is some(after)
+    and is_fair(calendar, after)
+    and after.is_free(plan.room, inquiry.span)
+    and plan.room.room_type == inquiry.room_type
+}
 
+pub fn judge(calendar: Calendar, minimums: Minimums, inquiry: Inquiry) -> Verdict {
+  claim if result is :fits(plan) { makes_space(calendar, inquiry, plan) }
   claim (result is :too_short(_)) == (inquiry.span.size() < minimums.on(inquiry.span.first))
 
   // Nobody is told that the house was full on a night when a room of their type was free.
@@ -76,10 +77,12 @@ pub fn admit(calendar: Calendar, inquiry: Inquiry, plan: Plan) -> Calendar? {
   claim if result is some(booked) {
     calendar.shuffled(plan.moves) is some(after)
       and is_fair(calendar, after)
+      and makes_moves(calendar, plan.moves, after)
       and booked.stays == after.stays + [stay_for(inquiry, plan)]
       and booked.closures == calendar.closures
-      and plan.room.room_type == inquiry.room_type
   }
+
+  claim (result is not none) == makes_space(calendar, inquiry, plan)
 
   if plan.room.room_type != inquiry.room_type { return none }
   var after = try calendar.shuffled(plan.moves)
@@ -87,6 +90,9 @@ pub fn admit(calendar: Calendar, inquiry: Inquiry, plan: Plan) -> Calendar? {
 }
 
 fn stay_for(inquiry: Inquiry, plan: Plan) -> Stay {
+  claim result.guest == inquiry.guest and result.source == inquiry.source
+  claim result.span == inquiry.span and result.room == plan.room and not result.chose_room
+
   Stay { guest: inquiry.guest, room: plan.room, span: inquiry.span, source: inquiry.source }
 }
 
