@@ -80,6 +80,21 @@ pub fn Calendar.close(edit self, closure: Closure) -> Bool {
   true
 }
 
+// Returns the calendar as it would be if these guests hadn't chosen their rooms.
+pub fn Calendar.releasing(self, guests: [Size]) -> Calendar {
+  claim result.closures == @closures and result.stays.size == @stays.size
+  claim every i, stay in @stays {
+    result.stays[i] == Stay { ..stay, chose_room: stay.chose_room and not guests.has(i) }
+  }
+
+  var stays = copy @stays
+  for i in 0..stays.size {
+    if guests.has(i) { stays[i].chose_room = false }
+  }
+
+  Calendar { stays, closures: @closures }
+}
+
 // What a shuffle promises the guests. Each keeps their whole stay, in one room of the type that
 // they booked, and a guest who chose a room keeps that very room.
 pub spec fn is_fair(before: Calendar, after: Calendar) -> Bool {

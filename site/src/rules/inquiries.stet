@@ -34,11 +34,16 @@ pub fn Verdict.outcome(self) -> Outcome {
 // The list price of the whole stay, in euros.
 pub fn Inquiry.worth(self) -> Int { house.price_of_span(@room_type, @span) }
 
-spec fn is_full_on(calendar: Calendar, inquiry: Inquiry, night: Int) -> Bool {
-  inquiry.span.has(night) and every room: Room {
-    room.room_type != inquiry.room_type
-      or not calendar.is_free(room, Span { first: night, end: night + 1 })
+spec fn is_full_on(calendar: Calendar, room_type: RoomType, night: Int) -> Bool {
+  every room: Room {
+    room.room_type != room_type or not calendar.is_vacant(room, night)
   }
+}
+
+// The wanted nights on which every room of the type is sold or closed.
+spec fn nights_without_room(calendar: Calendar, inquiry: Inquiry) -> [Int] {
+  range_list(inquiry.span.first, inquiry.span.end)
+    .filter(night => is_full_on(calendar, inquiry.room_type, night))
 }
 
 // Whether a plan's moves are fair to the guests, and leave the right kind of room free.
@@ -52,10 +57,20 @@ pub spec fn makes_space(calendar: Calendar, inquiry: Inquiry, plan: Plan) -> Boo
 pub fn judge(calendar: Calendar, minimums: Minimums, inquiry: Inquiry) -> Verdict {
   claim if result is :fits(plan) { makes_space(calendar, inquiry, plan) }
   claim (result is :too_short(_)) == (inquiry.span.size() < minimums.on(inquiry.span.first))
+  claim if result is :too_short(needed) { needed == minimums.on(inquiry.span.first) }
 
-  // Nobody is told that the house was full on a night when a room of their type was free.
+  // "Full" lists every night that had no room of the type, and no others.
   claim if result is :full(nights) {
-    not nights.is_empty() and every night in nights { is_full_on(calendar, inquiry, night) }
+    not nights.is_empty() and nights == nights_without_room(calendar, inquiry)
+  }
+
+  claim result is :too_short(_) | :full(_) or nights_without_room(calendar, inquiry).is_empty()
+
+  // Only guests who chose their rooms are named, and if they gave those up there would be space.
+  claim if result is :held_by(stays) {
+    not stays.is_empty()
+      and (every stay in stays { calendar.stays.get(stay)?.chose_room == true })
+      and any plan: Plan { makes_space(calendar.releasing(stays), inquiry, plan) }
   }
 
   minimum = minimums.on(inquiry.span.first)
@@ -66,9 +81,20 @@ pub fn judge(calendar: Calendar, minimums: Minimums, inquiry: Inquiry) -> Verdic
   plan =
     search.cheapest_plan(calendar, inquiry.room_type, inquiry.span) else return :cut_by_closures
   holders = plan.moves.map(move => move.stay).filter(stay => calendar.stays[stay].chose_room)
-  if not holders.is_empty() { return :held_by(holders) }
+  if holders.is_empty() {
+    check_plan(calendar, inquiry, plan)
+    :fits(plan)
+  } else {
+    check_plan(calendar.releasing(holders), inquiry, plan)
+    :held_by(holders)
+  }
+}
+
+// The search isn't proved, so none of its answers is passed on without this.
+fn check_plan(calendar: Calendar, inquiry: Inquiry, plan: Plan) {
+  claim makes_space(calendar, inquiry, plan)
+
   if admit(calendar, inquiry, plan) is none { panic("the search's plan breaks a rule") }
-  :fits(plan)
 }
 
 // Returns the calendar with the plan carried out and the inquirer booked in, or none if that would
@@ -96,11 +122,18 @@ fn stay_for(inquiry: Inquiry, plan: Plan) -> Stay {
   Stay { guest: inquiry.guest, room: plan.room, span: inquiry.span, source: inquiry.source }
 }
 
-// The wanted nights on which every room of the type is sold or closed.
 fn full_nights(calendar: Calendar, inquiry: Inquiry) -> List<Int> {
+  claim result == nights_without_room(calendar, inquiry)
+
   var full = List<Int>()
   for night in inquiry.span.first..inquiry.span.end {
-    if calendar.empty_rooms(inquiry.room_type, night).is_empty() { full.push(night) }
+    invariant full == range_list(inquiry.span.first, night)
+      .filter(it => is_full_on(calendar, inquiry.room_type, it))
+
+    empty = calendar.empty_rooms(inquiry.room_type, night)
+    prove empty.is_empty() or empty.has(empty[0])
+    prove empty.is_empty() == is_full_on(calendar, inquiry.room_type, night)
+    if empty.is_empty() { full.push(night) }
   }
 
   full

@@ -39,6 +39,18 @@ test "each kind of refusal is told apart" {
   expect verdict(["##..", "..##"], 0, 4) == :cut_by_closures
 }
 
+test "every guest who would have to give up a chosen room is named, and nobody else" {
+  // Either A and B move to Clover, or C, D and E all move to Fern.
+  expect verdict(["AABB......", "....CCDDEE"], 0, 10) == :held_by([0, 1])
+
+  // Here b has to move as well, but never chose Fern.
+  expect verdict(["AAbbCC......", "......DDEEFF"], 0, 12) == :held_by([0, 2])
+}
+
+test "every full night is listed, up to the first and the last" {
+  expect verdict(["aa.bb", "#cc.#"], 0, 5) == :full([10, 11, 14])
+}
+
 // A crowded fortnight in the garden rooms, with some chosen rooms and some closures.
 fn crowded(seed: Int) -> Calendar {
   var rng = random.new(seed)

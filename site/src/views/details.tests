@@ -52,6 +52,12 @@ test "a guest who chose their room is named, and isn't moved" {
   expect tab.count(css(".moves li")) == 0
 }
 
+test "all of the guests who would have to give up their rooms are named and marked" {
+  tab = open_case(["AAbbCC......", "......DDEEFF"], 0, 12)
+  expect verdict(tab).contains("but A and C would have had to give up a room that they chose")
+  expect tab.texts(css(".holding")) == ["A", "C"]
+}
+
 test "closures can be what's in the way" {
   expect verdict(open_case(["##..", "..##"], 0, 4)).contains("closures mean")
 }
