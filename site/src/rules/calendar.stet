@@ -18,12 +18,21 @@ pub type Calendar { pub readonly stays: List<Stay>, pub readonly closures: List<
   claim is_never_double_booked(@stays)
   // allow(slow-guard): the closures share those same room-nights.
   claim every stay in @stays { not is_closed(@closures, stay.room, stay.span) }
+  // allow(slow-guard): there are usually about 20 closures.
+  claim is_never_closed_twice(@closures)
 
 pub Calendar is Json
 
 spec fn is_never_double_booked(stays: [Stay]) -> Bool {
   every i, a in stays {
     every j, b in stays { i == j or a.room != b.room or not a.span.overlaps(b.span) }
+  }
+}
+
+// The search gives each closure its room, so two at once would leave it no arrangement at all.
+spec fn is_never_closed_twice(closures: [Closure]) -> Bool {
+  every i, a in closures {
+    every j, b in closures { i == j or a.room != b.room or not a.span.overlaps(b.span) }
   }
 }
 

@@ -28,3 +28,16 @@ test "a shuffle that breaks a rule is refused" {
   expect calendar.shuffled([Move { stay: 2, to: :clover }]) is none
   expect calendar.shuffled([Move { stay: 0, to: :clover }, Move { stay: 0, to: :thyme }]) is none
 }
+
+test "a saved calendar isn't read if anything in a room overlaps" {
+  saved = json.encode(sketch(["aa#b#"]))
+  expect json.try_decode<Calendar>(saved) == sketch(["aa#b#"])
+
+  // These put b on top of a, b on top of a closure, and one closure on top of another.
+  (was, clash) = each(
+    (`"first":13,"end":14`, `"first":11,"end":12`),
+    (`"first":13,"end":14`, `"first":12,"end":14`),
+    (`"first":14,"end":15`, `"first":14,"end":16`),
+  )
+  expect saved.contains(was) and json.try_decode<Calendar>(saved.replace(was, clash)) is none
+}
