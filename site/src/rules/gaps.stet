@@ -20,6 +20,9 @@ pub data Gap {
 }
 
 pub fn Gap.examine(calendar: Calendar, minimums: Minimums, room: Room, span: Span) -> Gap {
+  claim result.room == room and result.span == span
+  claim result.swap == swaps.closing_swap(calendar, minimums, room, span)
+
   left_by = swaps.neighbors(calendar, room, span).max()
   source = left_by.map(stay => calendar.stays[stay].source)
   Gap { room, span, left_by, source, swap: swaps.closing_swap(calendar, minimums, room, span) }
@@ -33,6 +36,8 @@ pub fn Gap.cause(self) -> Cause {
   is_outside = @source?.is_outside else false
   if @span.size() == 1 and is_outside { :source } else { :minimum }
 }
+
+pub spec fn Gap.covers(self, room: Room, night: Int) -> Bool { @room == room and @span.has(night) }
 
 // The list price of the gap's nights, in euros.
 pub fn Gap.worth(self) -> Int { house.price_of_span(@room.room_type, @span) }

@@ -83,6 +83,8 @@ pub fn price(room_type: RoomType, night: Night) -> Int {
 }
 
 pub fn price_of_span(room_type: RoomType, span: Span) -> Int {
+  claim result == range_list(span.first, span.end).sum(night => price(room_type, night))
+
   var total = 0
   for night in span.first..span.end { total += price(room_type, night) }
 

@@ -95,6 +95,9 @@ pub fn gaps_in(states: [State]) -> List<Span> {
   require states.size == nights_in_year
   claim every night, state in states { (state == :stranded) == result.any(gap => gap.has(night)) }
   claim every i in 1..result.size { result[i - 1].end < result[i].first }
+  claim every night, state in states {
+    result.count(gap => gap.has(night)) == Int(state == :stranded)
+  }
 
   var gaps = List<Span>()
   for night, state in states {

@@ -4,7 +4,7 @@ import extra/undo
 import widgets/toasts
 import ../rules/books { Books }
 import ../rules/made_up
-import ../rules/survey { Survey, losses_in }
+import ../rules/survey { Survey }
 
 // This year was picked because it has a long shuffle to show, and a guest who blocks another.
 const first_seed = 10
@@ -16,7 +16,7 @@ live store = storage.slot("books", first_year(), on.outside_change: forget_histo
 
 pub live books = @store.value
 pub live findings = Survey.of(@books.calendar, @books.minimums)
-pub live losses = @findings.gaps.flat_map(losses_in)
+pub live losses = @findings.losses()
 pub live refusals = @books.refusals()
 pub live can_undo = @history.can_undo()
 pub live can_redo = @history.can_redo()

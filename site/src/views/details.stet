@@ -104,7 +104,7 @@ view GapDetails(gap: Gap) {
 // `label` is on the button that carries out the proposal, and `done` is said afterward.
 view Actions(label: Str, done: Str) {
   after = selection.proposal_findings else return
-  stranded = after.gaps.sum(gap => gap.span.size())
+  stranded = after.losses().size
 
   <footer>
     <div class="segmented" role="group" aria-label="What the calendar shows">

@@ -1,7 +1,7 @@
 // The whole year at a glance, which is also a way to move around the room calendar.
 import ../rules/calendar { Calendar }
 import ../rules/dates { nights_in_year }
-import ../rules/survey { Survey, losses_in }
+import ../rules/survey { Survey }
 import ../state/focus
 import ../state/viewport
 import ./words
@@ -9,7 +9,7 @@ import ./words
 pub view Overview(calendar: Calendar, findings: Survey) {
   var is_dragging = false
   live rooms = focus.filter.rooms()
-  live losses = findings.gaps.flat_map(losses_in).filter(loss => focus.filter.shows_loss(loss))
+  live losses = findings.losses().filter(loss => focus.filter.shows_loss(loss))
 
   fn follow(event: PointerEvent) {
     if @is_dragging and event.width > 0.0 {
