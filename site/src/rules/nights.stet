@@ -36,6 +36,18 @@ spec fn could_be_sold(calendar: Calendar, minimums: Minimums, room: Room, night:
   }
 }
 
+spec fn is_stranded(calendar: Calendar, minimums: Minimums, room: Room, night: Int) -> Bool {
+  0 <= night < nights_in_year
+    and is_empty(calendar, room, night)
+    and not could_be_sold(calendar, minimums, room, night)
+}
+
+pub spec fn stranded_in_room(calendar: Calendar, minimums: Minimums, room: Room) -> Int {
+  opaque
+
+  range_list(0, nights_in_year).count(night => is_stranded(calendar, minimums, room, night))
+}
+
 // Returns the state of each of a room's nights.
 pub fn states_of(calendar: Calendar, minimums: Minimums, room: Room) -> List<State> {
   claim result.size == nights_in_year
@@ -61,6 +73,44 @@ pub fn states_of(calendar: Calendar, minimums: Minimums, room: Room) -> List<Sta
   }
 
   states
+}
+
+pub fn count_stranded(calendar: Calendar, minimums: Minimums, room: Room) -> Int {
+  claim result == stranded_in_room(calendar, minimums, room)
+
+  states = states_of(calendar, minimums, room)
+  prove every end in 0..=nights_in_year {
+    states[..end].count(state => state == State.stranded)
+      == range_list(0, end).count(night => is_stranded(calendar, minimums, room, night))
+  }
+
+  states.count(state => state == State.stranded)
+}
+
+// What's stranded in a room doesn't depend on who's in the other rooms.
+pub proof fn other_rooms_are_ignored(a: Calendar, b: Calendar, minimums: Minimums, room: Room) {
+  require a.closures == b.closures and a.stays.size == b.stays.size
+  require every i, stay in a.stays {
+    stay == b.stays[i] or (stay.room != room and b.stays[i].room != room)
+  }
+
+  claim stranded_in_room(a, minimums, room) == stranded_in_room(b, minimums, room)
+
+  prove every night: Int { is_sold(a, room, night) == is_sold(b, room, night) }
+  prove every night: Int { is_empty(a, room, night) == is_empty(b, room, night) }
+  prove every night: Night {
+    can_begin(a, minimums, room, night) == can_begin(b, minimums, room, night)
+  }
+
+  prove every night: Night {
+    could_be_sold(a, minimums, room, night) == could_be_sold(b, minimums, room, night)
+  }
+
+  count_same(
+    range_list(0, nights_in_year),
+    night => is_stranded(a, minimums, room, night),
+    night => is_stranded(b, minimums, room, night),
+  )
 }
 
 fn has_room(taken: [State?], arrival: Night, nights: house.Minimum) -> Bool {
