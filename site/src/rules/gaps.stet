@@ -32,6 +32,8 @@ pub fn Gap.examine(calendar: Calendar, minimums: Minimums, room: Room, span: Spa
 // gentler minimum, whoever left them. A single night is blamed on its source only if the house had
 // no say in that booking's dates.
 pub fn Gap.cause(self) -> Cause {
+  claim (result == :assignment) == (@swap is not none)
+
   if @swap is not none { return :assignment }
   is_outside = @source?.is_outside else false
   if @span.size() == 1 and is_outside { :source } else { :minimum }
