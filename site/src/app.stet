@@ -1,6 +1,9 @@
 // A guesthouse's dashboard of the gaps between guests that are too short to sell.
 import widgets/toasts
 import widgets/tooltips
+import ./rules/books { Books }
+import ./rules/calendar { keeps_guests, makes_moves }
+import ./state/ledger
 import ./state/selection
 import ./views/about { About }
 import ./views/charts { Charts, Picks }
@@ -11,6 +14,19 @@ import ./views/lists { Lists }
 import ./views/masthead { Masthead }
 import ./views/minimums { MinimumStays }
 import ./views/room_calendar { RoomCalendar }
+
+// Whatever any button saves is the shuffle that's on show, or else changes only the minimum stays.
+claim before ledger.save_change(next, _) {
+  next == Books { ..ledger.books, minimums: next.minimums }
+    or (selection.proposal == next
+      and next.minimums == ledger.books.minimums
+      and keeps_guests(ledger.books.calendar, next.calendar)
+      and makes_moves(ledger.books.calendar, selection.moves, next.calendar))
+}
+
+// The only other ways to change the books are Undo, Redo and putting in another year.
+claim never uses ledger.replace_books except [ledger.save_change, DataDialog]
+claim never uses Storage.set except [ledger.replace_books, ledger.undo, ledger.redo]
 
 type Overlay = data | about
 

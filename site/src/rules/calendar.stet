@@ -107,8 +107,13 @@ pub fn Calendar.releasing(self, guests: [Size]) -> Calendar {
 // What a shuffle promises the guests. Each keeps their whole stay, in one room of the type that
 // they booked, and a guest who chose a room keeps that very room.
 pub spec fn is_fair(before: Calendar, after: Calendar) -> Bool {
+  after.stays.size == before.stays.size and keeps_guests(before, after)
+}
+
+// The same promise, for a change that may also book someone new.
+pub spec fn keeps_guests(before: Calendar, after: Calendar) -> Bool {
   after.closures == before.closures
-    and after.stays.size == before.stays.size
+    and after.stays.size >= before.stays.size
     and every i, stay in before.stays { is_treated_fairly(stay, after.stays[i]) }
 }
 

@@ -3,6 +3,7 @@ import storage
 import extra/undo
 import widgets/toasts
 import ../rules/books { Books }
+import ../rules/changes { Change }
 import ../rules/made_up
 import ../rules/survey { Survey }
 
@@ -23,8 +24,16 @@ pub live can_redo = @history.can_redo()
 
 pub fn first_year() -> Books { made_up.year(first_seed) }
 
-// Replaces the books as one step that can be undone, and says what was done.
-pub fn change_to(next: Books, message: Str) {
+// Makes a change to the books, and says what was done.
+pub fn make(change: Change, message: Str) {
+  save_change(change.applied_to(@books) else panic("a change is only offered if it works"), message)
+}
+
+// The claim in app.stet about what may be saved is made of this call.
+fn save_change(next: Books, message: Str) { replace_books(next, message) }
+
+// Replaces the books as one step that can be undone. Outside this file, only the Data dialog may.
+pub fn replace_books(next: Books, message: Str) {
   @history.record(@books)
   @store.set(next)
   offer_undo(message)

@@ -1,5 +1,6 @@
 import test_tabs { BrowserTab, css, open_tab }
-import ../sample { drawn, open_sample, select }
+import ../rules/inquiries { Inquiry }
+import ../sample { drawn, open_books, open_sample, sample_books, select }
 
 with test_tabs
 
@@ -61,4 +62,27 @@ test "saved books that double-book a room aren't believed" {
   tab.store(:local, "books", clashing)
   tab.reload()
   expect tab.count(css(".stay")) > 400
+}
+
+test "the inquiry that's booked is the one that was selected last" {
+  var twins = sample_books()
+  twins.refused.push(Inquiry { ..twins.refused[0], guest: "Twin" })
+  tab = open_books(twins)
+  select(tab, "Weeks")
+  tab.click("After")
+  select(tab, "Twin")
+  tab.click("Book Twin in")
+  expect drawn(tab, css(".stay", text: "Twin")) == "Fern 2..9"
+  expect tab.texts(css(".row-link b")) == ["Brief", "Weeks", "Late"]
+}
+
+test "a shuffle on show in one tab follows the other tab's change, and doesn't erase it" {
+  first = open_sample()
+  second = open_tab("/")
+  select(second, "Weeks")
+  second.click("After")
+  first.type("Spring minimum", "4 nights")
+  expect second.is_visible("The year's stranded nights: 7 → 6")
+  second.click("Book Weeks in")
+  expect first.value("Spring minimum") == "4" and money(first) == "€955"
 }

@@ -2,6 +2,7 @@
 // it.
 import ../rules/books { Books, Refusal }
 import ../rules/calendar { Move }
+import ../rules/changes { Change }
 import ../rules/dates { Span }
 import ../rules/gaps { Gap }
 import ../rules/house { RoomType }
@@ -22,24 +23,22 @@ pub live refusal: Refusal? =
 pub live gap: Gap? = ledger.findings.gaps.first_where(it => @choice == :gap(it.id()))
 pub live room_type: RoomType? = @refusal?.inquiry.room_type else @gap?.room.room_type
 
-// The moves that are being proposed, if there are any.
-pub live moves: List<Move> = if @refusal?.verdict is some(:fits(plan)) {
-  plan.moves
+// What's being proposed. The list of moves, the preview and the button all go by this.
+live change: Change? = if @refusal is some(refusal) and refusal.verdict is :fits(plan) {
+  :admit(refusal.position, plan)
+} else if @gap?.swap is some(swap) {
+  :swap(swap.moves)
 } else {
-  @gap?.swap?.moves else []
+  none
 }
+
+pub live moves: List<Move> = @change?.moves() else []
 
 // The stays of guests who are in the way, and can't be moved.
 pub live holders: List<Size> = if @refusal?.verdict is some(:held_by(stays)) { stays } else { [] }
 
 // The books as they'd be if the proposal were carried out.
-live proposal: Books? = if @refusal is some(refusal) and refusal.verdict is :fits(plan) {
-  ledger.books.admitting(refusal.position, plan)
-} else if @gap?.swap is some(swap) {
-  ledger.books.shuffled(swap.moves)
-} else {
-  none
-}
+pub live proposal: Books? = @change?.applied_to(ledger.books)
 
 pub live proposal_findings = @proposal.map(books => Survey.of(books.calendar, books.minimums))
 
@@ -72,9 +71,9 @@ pub fn preview(is_wanted: Bool) { @wants_preview = is_wanted }
 pub fn clear() { choose(:nothing) }
 
 pub fn carry_out(message: Str) {
-  books = copy (@proposal else return)
+  shown = copy (@change else return)
+  ledger.make(shown, message)
   clear()
-  ledger.change_to(books, message)
 }
 
 fn choose(next: Choice) {

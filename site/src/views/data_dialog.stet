@@ -15,7 +15,7 @@ pub view DataDialog(on.close) {
 
   fn replace_year(books: Books, message: Str) {
     selection.clear()
-    ledger.change_to(books, message)
+    ledger.replace_books(books, message)
     focus.clear_filter()
     focus.show_worst_month()
     on.close()

@@ -60,3 +60,14 @@ test "starting over brings back the first year" {
   tab.click("Start over")
   expect money(tab) == at_first
 }
+
+test "a file keeps the minimums that are being tried" {
+  tab = open_sample()
+  tab.type("Winter minimum", "5 nights")
+  tab.click("Data")
+  rows = "stay,Ito,tern,2026-01-03,2,phone,yes\nstay,Ng,tern,2026-01-08,2,tour,yes\n"
+  open_file(tab, (header + rows).bytes)
+
+  // The gap runs from Monday to Wednesday.
+  expect tab.value("Winter minimum") == "5" and money(tab) == "€330"
+}

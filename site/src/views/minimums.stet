@@ -25,7 +25,6 @@ pub view MinimumStays() {
 }
 
 fn set_minimum(season: Season, nights: Minimum) {
-  var books = copy ledger.books
-  books.minimums.set(season, nights)
-  ledger.change_to(books, "{season.label} now has a minimum of {words.nights(nights)}.")
+  message = "{season.label} now has a minimum of {words.nights(nights)}."
+  ledger.make(:set_minimum(season, nights), message)
 }

@@ -29,3 +29,28 @@ test "a selected gap that the new minimum frees is no longer shown" {
   tab.type("Winter minimum", "1 night")
   expect tab.is_visible("Could they have stayed?") and tab.is_visible("Room calendar")
 }
+
+test "a shuffle is previewed and kept under the minimums that are being tried" {
+  tab = open_sample()
+  tab.type("Spring minimum", "4 nights")
+  button = each("Book Weeks in", "Make the swap")
+  if button == "Make the swap" { tab.click("Gap in Fern on 25 Feb") } else { select(tab, "Weeks") }
+  expect tab.is_visible("The year's stranded nights: 7 → 6")
+  tab.click("After")
+  previewed = tab.texts(css(".key b"))
+  tab.click(button)
+  tab.reload()
+
+  // Of the 1,035 euros that this minimum strands, only Fern's 80 are freed.
+  expect tab.value("Spring minimum") == "4" and tab.texts(css(".amount")) == ["€955"]
+  expect tab.texts(css(".key b")) == previewed
+}
+
+test "a gap and an inquiry are explained by the minimum that's being tried" {
+  tab = open_sample()
+  tab.type("Spring minimum", "5 nights")
+  select(tab, "Brief")
+  expect tab.has_text(css(".verdict"), "The minimum stay was 5 nights")
+  tab.click("Gap in Hayloft on 1 Mar")
+  expect tab.has_text(css(".verdict"), "too short for the 5-night minimum")
+}

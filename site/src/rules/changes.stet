@@ -1,0 +1,51 @@
+// The ways in which a person can change the books. The page lists a change's moves, previews it and
+// saves it from the same value, so those can't disagree.
+import ./books { Books }
+import ./calendar { Move, keeps_guests, makes_moves }
+import ./dates { Season }
+import ./house { Minimum }
+import ./search { Plan }
+
+// `position` is the inquiry's, among those that were refused.
+pub type Change =
+  | admit(position: Size, plan: Plan)
+  | swap(moves: List<Move>)
+  | set_minimum(season: Season, nights: Minimum)
+
+pub fn Change.moves(self) -> List<Move> {
+  match self {
+    :admit(_, plan) => plan.moves
+    :swap(moves) => moves
+    :set_minimum(_, _) => []
+  }
+}
+
+// Returns none if the change doesn't work on these books.
+pub fn Change.applied_to(self, books: Books) -> Books? {
+  claim if self is :admit(position, plan) { result == books.admitting(position, plan) }
+  claim if self is :swap(moves) { result == books.shuffled(moves) }
+  claim if self is :set_minimum(season, nights) {
+    result is some(after)
+      and after == Books { ..books, minimums: after.minimums }
+      and every other: Season {
+        after.minimums.during(other)
+          == if other == season { nights } else { books.minimums.during(other) }
+      }
+  }
+
+  // Whatever the change, no guest is dropped or wronged, and only those who are listed move.
+  claim if result is some(after) {
+    keeps_guests(books.calendar, after.calendar)
+      and makes_moves(books.calendar, @moves(), after.calendar)
+  }
+
+  match self {
+    :admit(position, plan) => books.admitting(position, plan)
+    :swap(moves) => books.shuffled(moves)
+    :set_minimum(season, nights) => {
+      var after = copy books
+      after.minimums.set(season, nights)
+      after
+    }
+  }
+}
