@@ -44,7 +44,9 @@ fn cells(kind: Str, name: Str, room: Str, span: Span) -> List<Text> {
 
 // A sheet is taken whole or not at all.
 pub fn read(text: Str, minimums: Minimums) -> Books fails BadRow {
-  var reader = csv.named_reader(text, csv.guess_separator(text)) catch e { fail unreadable(e) }
+  // Only the header is used to guess the separator, since a name may be full of another.
+  separator = csv.guess_separator(text.lines().first_where(line => not line.is_blank()) else "")
+  var reader = csv.named_reader(text, separator) catch e { fail unreadable(e) }
   reader.rename_columns(name => name.trim().lower_ascii()) catch e { fail unreadable(e) }
   if columns.first_where(name => not reader.names.has(name)) is some(missing) {
     fail BadRow { row: 1, reason: "there's no column named “{missing}”" }
@@ -64,7 +66,9 @@ fn unreadable(error: csv.ParseError) -> BadRow {
 
 fn add_row(edit books: Books, row: csv.Reader) {
   if row.row.all(cell => cell.is_blank()) { return }
-  name = csv.unescape_formula((row.get("name") else "").trim())
+
+  // A space may come before the mark that keeps a cell from running as a formula, or after it.
+  name = Text(csv.unescape_formula((row.get("name") else "").trim()).trim())
   if name.is_empty() { fail BadCell { reason: "it needs a name" } }
   span = span_in(row)
   is_added = match word(row, "kind") {

@@ -16,7 +16,7 @@ test "a year reads back as it was written" {
 }
 
 test "a name with awkward characters reads back" {
-  name = each("O'Neil, \"Jo\"", "=1+1", "-x", "Müller; 007")
+  name = each("O'Neil, \"Jo\"", "=1+1", "-x", "Müller; 007", ";\n;\n;a")
   inquiry = Inquiry {
     guest: name,
     room_type: :sea,
@@ -69,4 +69,32 @@ test "a sheet may have a thousand refusals, and no more" {
   refusal = "refused,Ng,sea,2026-01-12,2,phone,\n"
   expect problem(header + refusal.repeat(1000)) == "none"
   expect problem(header + refusal.repeat(1001)).starts_with("1002: the page takes at most")
+}
+
+// A name can only come from a sheet or a made-up year, so this starts from a sheet.
+test "whatever name a sheet brings in is written out and read back the same" (name: Text) {
+  quoted = name.replace("\"", "\"\"")
+  books = read("{header}stay,\"{quoted}\",fern,2026-01-10,3,phone,yes\n", Minimums {}) catch e {
+    expect name.is_blank() and e.reason == "it needs a name"
+    return
+  }
+
+  expect read(write(books), Minimums {}) == books
+}
+
+test "a name is trimmed, even behind a spreadsheet's mark" {
+  expect read(header + first_stay.replace("Ito", "' 0"), Minimums {}).calendar.stays[0].guest == "0"
+}
+
+test "the header says what the separator is, whatever the names hold" {
+  separator = each(",", ";", "\t", "|")
+  name = each(";\n;\n;a", ",\n,\n,a")
+  text = (header + first_stay).replace(",", separator).replace("Ito", "\"{name}\"")
+  expect read(text, Minimums {}).calendar.stays.map(stay => stay.guest) == [name]
+}
+
+test "a guest only counts as having chosen their room if the sheet says yes" {
+  word = each("yes", "no", "")
+  stays = read(header + first_stay.replace("yes", word), Minimums {}).calendar.stays
+  expect stays[0].chose_room == (word == "yes")
 }
