@@ -47,3 +47,13 @@ test "every guest who would have to give up a chosen room is named, and nobody e
 test "every full night is listed, up to the first and the last" {
   expect verdict(["aa.bb", "#cc.#"], 0, 5) == :full([10, 11, 14])
 }
+
+test "each verdict is listed under its own outcome" {
+  expect verdict(["...."], 0, 4).outcome() == :free
+  expect verdict(["AA..", "..bb"], 0, 4).outcome() == :shuffle
+  expect verdict(["AA...ccc.", "...bbb.dd"], 0, 4).outcome() == :shuffle
+  expect verdict(["AA..", "..BB"], 0, 4).outcome() == :pinned
+  expect verdict(["##..", "..##"], 0, 4).outcome() == :pinned
+  expect verdict(["...."], 0, 1).outcome() == :short
+  expect verdict(["aa.."], 0, 4).outcome() == :full
+}

@@ -121,6 +121,7 @@ fn compare(case: Crowd) -> List<Gap> {
   stays = case.calendar.stays
   grid = grid_of(case.calendar, stays) else panic("no calendar is double-booked")
   survey = Survey.of(case.calendar, case.minimums)
+  expect Set.of(survey.gaps.map(gap => gap.id())).size == survey.gaps.size
   for i, room in Room.all {
     expected = gaps_of(grid[i], case.minimums)
     found = survey.gaps.filter(gap => gap.room == room)

@@ -36,6 +36,16 @@ test "selecting an inquiry lists the moves that make space for it" {
   expect tab.is_visible("Could they have stayed?")
 }
 
+test "a shuffle of several guests lists every one of them" {
+  tab = open_case(["AA...ccc.", "...bbb.dd"], 0, 4)
+  expect verdict(tab).starts_with("Moving 3 guests frees Clover")
+  expect tab.texts(css(".moves li")) == [
+    "1 b Clover → Fern 26 Feb – 1 Mar",
+    "2 c Fern → Clover 28 Feb – 3 Mar",
+    "3 d Clover → Fern 2–4 Mar",
+  ]
+}
+
 test "an inquiry that couldn't have been taken says why, and has no moves" {
   tab = open_sample()
   select(tab, "Weeks")
@@ -82,4 +92,19 @@ test "the biggest missed booking is the dearest that a shuffle would have fitted
   tab = open_books(books)
   tab.click("Show the biggest missed booking")
   expect tab.is_visible("Weeks wanted 7 nights")
+}
+
+test "a night can have several empty rooms, though none is free for the whole stay" {
+  tab = open_case(["A...", "B...", "..C."], 0, 4)
+  expect tab.texts(css(".vacancies b")) == ["1 empty", "3 empty", "2 empty", "3 empty"]
+}
+
+test "inquiries for more than a week count as weeklong, and two that are alike are told apart" {
+  var books = sample_books()
+  long = Inquiry { ..books.refused[0], guest: "Long", span: Span { first: 200, end: 214 } }
+  books.refused.extend([long, long])
+  tab = open_books(books)
+  expect verdict(tab).starts_with("The house refused 5 inquiries, 3 of them for a week or more.")
+  tab.click(css("tbody tr:nth-child(4) .row-link"))
+  expect tab.count(css("tbody tr:nth-child(4) [aria-current]")) == 1
 }

@@ -1,5 +1,6 @@
 import test_tabs { BrowserTab, css }
 import ../rules/books { Books }
+import ../rules/house { Minimums }
 import ../rules/sketch { sketch }
 import ../sample { drawn, open_books, open_sample, select }
 
@@ -56,4 +57,19 @@ test "an avoidable gap shows its swap, which can be previewed and made" {
   // With b out of the way, the weeklong inquiry needs no shuffle.
   select(tab, "Weeks")
   expect verdict(tab) == "Fern is free, without moving anyone."
+}
+
+test "a longer swap says how many guests it moves, and how many nights it frees" {
+  tab = open_books(Books { calendar: sketch(["AA.bbccdd..", "EEE.ffgghh."]), refused: [] })
+  tab.click("Gap in Fern on 13 Jan")
+  expect verdict(tab)
+    == "Moving 6 guests would have closed this gap, and left 2 fewer nights stranded."
+  expect tab.is_visible("The year's stranded nights: 3 → 1") and tab.count(css(".moves li")) == 6
+}
+
+test "a gap that runs into another season is explained by the minimum where it begins" {
+  minimums = Minimums { winter: 5, spring: 3 }
+  tab = open_books(Books { calendar: sketch(["AA..BB"], first: 56), refused: [], minimums })
+  tab.click("Gap in Fern on 28 Feb")
+  expect tab.is_visible("2 nights stranded in Fern") and verdict(tab).contains("5-night minimum")
 }

@@ -12,6 +12,8 @@ test "a gentler minimum frees its gaps, and lets a short inquiry in" {
   expect tab.texts(css(".months span"))[2] == "March minimum stay 2 nights"
   tab.click("Undo")
   expect tab.value("Spring minimum") == "3" and tab.texts(css(".amount")) == ["€525"]
+  tab.click("Redo")
+  expect tab.value("Spring minimum") == "2" and tab.texts(css(".amount")) == ["€205"]
 }
 
 test "a stricter minimum strands more" {

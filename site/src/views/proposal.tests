@@ -42,6 +42,7 @@ test "a preview recounts the calendar, but doesn't change the books" {
   tab.click("After")
   expect tab.texts(css(".key b")) == ["3,285", "34", "3,229", "3", "19"]
   expect tab.count(css(".gap")) == 2 and tab.texts(css(".amount")) == ["€525"]
+  expect tab.count(css(".overview .light")) == 3
 
   // The preview doesn't carry over to the next selection.
   tab.click("Close details")
