@@ -82,6 +82,13 @@ pub fn Filter.allows(self, pick: Pick) -> Bool {
 }
 
 pub fn Filter.shows_loss(self, loss: Loss) -> Bool {
+  claim result
+    == (@shows_night(loss.night)
+      and @allows(:room_type(loss.room.room_type))
+      and @allows(:source(loss.source))
+      and @allows(:cause(loss.cause)))
+  claim result or not @picks.is_empty()
+
   Chart.all.all(chart => @allows(chart.pick_for(loss)))
 }
 
@@ -94,6 +101,8 @@ pub fn Filter.shows_inquiry(self, inquiry: Inquiry) -> Bool {
 }
 
 pub fn Filter.rooms(self) -> List<Room> {
+  claim every room: Room { result.has(room) == @allows(:room_type(room.room_type)) }
+
   Room.all.filter(room => @allows(:room_type(room.room_type)))
 }
 
@@ -103,9 +112,46 @@ pub fn Filter.nights(self) -> List<Night> {
 
 // A chart ignores its own picks, so that its other bars stay there to be compared and picked.
 pub fn Filter.bars(self, chart: Chart, losses: [Loss]) -> List<Bar> {
+  // No chart loses any of the money, or counts it twice.
+  claim if every pick in @picks { pick.chart() != chart } {
+    result.sum(bar => bar.euros())
+      == losses.filter(loss => @shows_loss(loss)).sum(loss => loss.euros())
+  }
+
   others = Filter { picks: @picks.filter(pick => pick.chart() != chart) }
   shown = losses.filter(loss => others.shows_loss(loss))
-  chart.picks().map(pick => Bar { pick, losses: shown.filter(it => chart.pick_for(it) == pick) })
+  bars =
+    chart.picks().map(pick => Bar { pick, losses: shown.filter(it => chart.pick_for(it) == pick) })
+  proof bars_add_up(chart, chart.picks(), shown)
+  prove every i, bar in bars { bar.euros() == euros_under(chart, chart.picks()[i], shown) }
+  prove bars.sum(bar => bar.euros()) == chart.picks().sum(pick => euros_under(chart, pick, shown))
+  prove if every pick in @picks { pick.chart() != chart } { others == self }
+  bars
+}
+
+spec fn euros_under(chart: Chart, pick: Pick, losses: [Loss]) -> Int {
+  losses.filter(it => chart.pick_for(it) == pick).sum(loss => loss.euros())
+}
+
+proof fn bars_add_up(chart: Chart, picks: [Pick], losses: [Loss]) {
+  require every loss in losses { picks.count(pick => pick == chart.pick_for(loss)) == 1 }
+  claim picks.sum(pick => euros_under(chart, pick, losses)) == losses.sum(loss => loss.euros())
+
+  if losses.last() is some(last) {
+    rest = losses[..losses.size - 1]
+    bars_add_up(chart, picks, rest)
+    prove every pick: Pick {
+      euros_under(chart, pick, losses)
+        == euros_under(chart, pick, rest)
+          + if pick == chart.pick_for(last) { last.euros() } else { 0 }
+    }
+
+    prove every n in 0..=picks.size {
+      picks[..n].sum(pick => euros_under(chart, pick, losses))
+        == picks[..n].sum(pick => euros_under(chart, pick, rest))
+          + last.euros() * picks[..n].count(pick => pick == chart.pick_for(last))
+    }
+  }
 }
 
 pub fn Bar.euros(self) -> Int { @losses.sum(loss => loss.euros()) }
