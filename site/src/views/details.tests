@@ -105,6 +105,12 @@ test "inquiries for more than a week count as weeklong, and two that are alike a
   books.refused.extend([long, long])
   tab = open_books(books)
   expect verdict(tab).starts_with("The house refused 5 inquiries, 3 of them for a week or more.")
-  tab.click(css("tbody tr:nth-child(4) .row-link"))
-  expect tab.count(css("tbody tr:nth-child(4) [aria-current]")) == 1
+  rows = List
+    .filled_by(tab.count(css("tbody tr")), i => "tbody tr:nth-child({i + 1})")
+    .filter(row => tab.texts(css("{row} .row-link b")) == ["Long"])
+  expect rows.size == 2
+  for row in rows {
+    tab.click(css("{row} .row-link"))
+    expect tab.count(css("{row} .row-link[aria-current=true]")) == 1
+  }
 }
