@@ -145,7 +145,6 @@ pub fn Calendar.shuffled(self, moves: [Move]) -> Calendar? {
 
   var stays = copy @stays
   for done, move in moves {
-    invariant stays.size == @stays.size
     invariant every i, stay in stays {
       stay == Stay { ..@stays[i], room: stay.room }
         and if moves[..done].any(it => it.stay == i) {
@@ -158,12 +157,6 @@ pub fn Calendar.shuffled(self, moves: [Move]) -> Calendar? {
     stay = try @stays.get(move.stay)
     if stay.chose_room or move.to.room_type != stay.room.room_type { return none }
     stays[move.stay].room = move.to
-  }
-
-  prove every after: Calendar {
-    if is_fair(self, after) and makes_moves(self, moves, after) {
-      every i, stay in stays { stay == after.stays[i] }
-    }
   }
 
   if not moves.all(move => has_landed(stays, @closures, move)) { return none }

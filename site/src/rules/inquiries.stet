@@ -127,10 +127,9 @@ fn full_nights(calendar: Calendar, inquiry: Inquiry) -> List<Int> {
 
   var full = List<Int>()
   for night in inquiry.span.first..inquiry.span.end {
-    invariant full == range_list(inquiry.span.first, night)
-      .filter(it => is_full_on(calendar, inquiry.room_type, it))
-
     empty = calendar.empty_rooms(inquiry.room_type, night)
+
+    // The prover needs a room to be named before it sees that the night isn't full.
     prove empty.is_empty() or empty.has(empty[0])
     prove empty.is_empty() == is_full_on(calendar, inquiry.room_type, night)
     if empty.is_empty() { full.push(night) }

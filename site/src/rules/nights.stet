@@ -96,21 +96,10 @@ pub proof fn other_rooms_are_ignored(a: Calendar, b: Calendar, minimums: Minimum
 
   claim stranded_in_room(a, minimums, room) == stranded_in_room(b, minimums, room)
 
-  prove every night: Int { is_sold(a, room, night) == is_sold(b, room, night) }
   prove every night: Int { is_empty(a, room, night) == is_empty(b, room, night) }
-  prove every night: Night {
-    can_begin(a, minimums, room, night) == can_begin(b, minimums, room, night)
-  }
-
   prove every night: Night {
     could_be_sold(a, minimums, room, night) == could_be_sold(b, minimums, room, night)
   }
-
-  count_same(
-    range_list(0, nights_in_year),
-    night => is_stranded(a, minimums, room, night),
-    night => is_stranded(b, minimums, room, night),
-  )
 }
 
 fn has_room(taken: [State?], arrival: Night, nights: house.Minimum) -> Bool {

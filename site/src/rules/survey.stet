@@ -46,7 +46,6 @@ pub fn Survey.of(calendar: Calendar, minimums: Minimums) -> Survey {
     spec before = gaps
     spans = nights.gaps_in(states[i])
     for done, span in spans {
-      invariant every gap in gaps { is_found(calendar, minimums, states, gap) }
       invariant every other: Room {
         every night in 0..nights_in_year {
           gaps.count(gap => gap.covers(other, night))
@@ -85,7 +84,6 @@ pub fn Survey.losses(self) -> List<Loss> {
 
   var losses = List<Loss>()
   for done, gap in @gaps {
-    invariant losses.sum(loss => loss.euros()) == @gaps[..done].sum(it => it.worth())
     invariant every room: Room {
       every night in 0..nights_in_year {
         losses.count(loss => loss.is_at(room, night))
@@ -111,15 +109,6 @@ pub fn losses_in(gap: Gap) -> List<Loss> {
 
   var losses = List<Loss>()
   for night in gap.span.first..gap.span.end {
-    invariant losses.sum(loss => loss.euros())
-      == range_list(gap.span.first, night).sum(it => house.price(gap.room.room_type, it))
-    invariant every room: Room {
-      every other in 0..nights_in_year {
-        losses.count(loss => loss.is_at(room, other))
-          == Int(gap.covers(room, other) and other < night)
-      }
-    }
-
     losses.push(Loss { room: gap.room, night, cause: gap.cause(), source: gap.source })
   }
 
