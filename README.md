@@ -40,37 +40,67 @@ The brief leaves these open, so they're this page's own choices.
   and its counts follow season, weekday and room type. Inquiries follow room type and season of
   arrival. A gap is listed, at its whole worth, if any of its nights is in view.
 - **A CSV file** has to use this house's rooms and year, with at most 1,000 refused inquiries. It's
-  taken whole or not at all, and doesn't hold the minimum stays.
+  taken whole or not at all. It doesn't hold the minimum stays, so opening one keeps those that
+  you're trying, while a made-up year brings back the usual ones.
 
 ## The rules that it keeps
 
-**Proved,** for every calendar:
+**Proved,** for every calendar and any minimum stays:
 
-- No room is ever double-booked, or sold while it's closed. Saved data is checked for this as it's read.
-- A proposed shuffle never splits a stay, changes its dates or its type of room, or moves a guest who
-  chose their room. It makes the moves that it lists and no others. The searches aren't proved: each
-  of their answers is checked on every call, and it's that check that's proved.
-- A shuffle for an inquiry leaves a room of the wanted type free for the whole stay, and a swap for
-  a gap leaves none of the gap's nights stranded in that room. These are checked on every call too.
+- No room is ever double-booked, sold while it's closed, or closed twice on one night. Saved data is
+  checked for this as it's read.
 - Every room-night is exactly one of sold, closed, stranded or open for sale, as defined above. No
-  night that a guest could have booked is called stranded, and the four counts add up to the whole.
-- A room's gaps cover its stranded nights and no others, and never overlap.
-- An inquiry is called too short just when it's under the minimum, and full only for nights on which
-  no room of its type was free.
+  night that a guest could have booked is called stranded. The calendar's counts take each
+  room-night that they're given once, under its own state.
+- Each stranded room-night is in just one gap, and no other night is in any. The money is summed from
+  a list that has each of those nights once, under its gap's cause and source, and that comes to the
+  same as the gaps' worths. A chart with none of its bars picked adds up to the money in view.
+- Each refused inquiry is judged on the books' own calendar and minimums. It's called too short just
+  when it's under the minimum. If it's long enough, it's called full just when some night had no room
+  of its type, and all such nights are listed.
+- Booking an inquiry in, or making a swap, makes the listed moves and no others, and keeps the
+  minimum stays. A booking adds that guest on the dates that they asked for, and takes just that
+  inquiry off the list.
+- Whatever a button saves is the shuffle that's on show, or else changes only the minimum stays. The
+  exceptions are Undo, Redo and the Data dialog, and nothing else can write the books.
+- A swap has at most six moves, and a gap is blamed on room assignment just when one was found.
+
+**Checked on every call.** The searches aren't proved. Each of their answers goes through a check
+before it's shown, and it's that check that's proved.
+
+- A proposed shuffle never splits a stay, changes its dates or its type of room, double-books a room,
+  or moves a guest who chose their room.
+- A shuffle for an inquiry leaves a room of the wanted type free for the whole stay.
+- Guests who are said to be in the way did choose their rooms, and there would be space if just they
+  gave those up.
+- A swap leaves none of its gap's nights stranded in that room. The number in "left N fewer nights
+  stranded" is right for the whole house, and is at least the gap's length.
+
+**Where the proofs stop.** They take each night's season, minimum and price from the same functions
+as the code does. They don't say which books and filters a view passes to the rules, or what it draws
+from the answers. The claim about what a button saves rests on Stet's model of a page, which is
+experimental.
 
 **Only tested:**
 
-- That the search finds space whenever there is any, with the fewest moves. It's compared with trying
-  every arrangement, on 1,000 small, crowded calendars.
-- Which season a night is in, its price, each gap's cause, the filters and the sums in the charts.
-- The made-up years, reading and writing CSV, saving and undo.
-- Everything that's drawn. Page tests read the figures, lists, blocks and arrows back from a
-  fortnight that was worked out by hand.
+- That the search finds space whenever there is any, with the fewest moves, names as few guests as it
+  can, and blames closures only when nothing else would help. Verdicts are compared with trying every
+  arrangement, on 9,000 small, crowded calendars that take in every room type and season, both ends
+  of the year, and minimums from one to seven nights.
+- That a swap is found whenever "How it counts" allows one, that it's the smallest, and which booking
+  left each gap, and so the choice between the other two causes. These are compared with a slow model,
+  on 300 such calendars and a made-up year.
+- Each night's season, weekday, minimum and price, against its date.
+- Which nights and inquiries the filters pick, and a chart's sums while its own bars are picked.
+- The made-up years, reading and writing CSV, that a change does get saved, and undo.
+- Everything that's drawn. Page tests read the figures, lists, blocks and arrows back from
+  fortnights that were worked out by hand.
 
 ## The code
 
 In site/src, rules/ has the plain functions and their claims, state/ has the vars, and views/ draws
-them. Start with rules/calendar.stet, rules/nights.stet and rules/search.stet.
+them. Start with rules/calendar.stet, rules/nights.stet and rules/search.stet. The claims about what
+the page may save are in app.stet, and the slow models are in rules/search.tests and rules/survey.tests.
 
 It uses Stet's look, data table, tabs, dialog, toasts, tooltips, uploads, icons and undo. It leaves
 extra/zoomable, since the calendar scrolls one way under fixed room names and its text shouldn't

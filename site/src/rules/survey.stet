@@ -67,7 +67,7 @@ spec fn is_part_of(loss: Loss, gap: Gap) -> Bool {
   gap.covers(loss.room, loss.night) and loss.cause == gap.cause() and loss.source == gap.source
 }
 
-// Returns every stranded room-night, once. All of the money on the page is summed from these.
+// Returns every stranded room-night, once. The headline and the charts are summed from these.
 pub fn Survey.losses(self) -> List<Loss> {
   claim every room: Room {
     every night, state in @states[Int(room)] {
