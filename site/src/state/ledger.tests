@@ -1,3 +1,4 @@
+import json
 import test_tabs { BrowserTab, css, open_tab }
 import ../rules/inquiries { Inquiry }
 import ../sample { drawn, open_books, open_sample, sample_books, select }
@@ -85,4 +86,21 @@ test "a shuffle on show in one tab follows the other tab's change, and doesn't e
   expect second.is_visible("The year's stranded nights: 7 → 6")
   second.click("Book Weeks in")
   expect first.value("Spring minimum") == "4" and money(first) == "€955"
+}
+
+// Saves the sample without Late's inquiry, as another tab that this one hasn't yet heard from.
+fn save_unheard(tab: BrowserTab) -> Text {
+  var theirs = sample_books()
+  _ = theirs.refused.pop()
+  saved = json.encode(theirs)
+  tab.store(:local, "books", saved, is_heard: false)
+  saved
+}
+
+test "trying a minimum doesn't erase what another tab saved a moment ago" {
+  tab = open_sample()
+  _ = save_unheard(tab)
+  tab.type("Spring minimum", "4 nights")
+  tab.reload()
+  expect tab.texts(css(".row-link b")) == ["Weeks", "Brief"]
 }
