@@ -1,5 +1,5 @@
 import json
-import test_tabs { BrowserTab, css, open_tab }
+import test_tabs { BrowserTab, css, open_tab, role }
 import ../rules/inquiries { Inquiry }
 import ../sample { drawn, open_books, open_sample, sample_books, select }
 
@@ -103,4 +103,42 @@ test "trying a minimum doesn't erase what another tab saved a moment ago" {
   tab.type("Spring minimum", "4 nights")
   tab.reload()
   expect tab.texts(css(".row-link b")) == ["Weeks", "Brief"]
+}
+
+test "no way of changing the books saves over work that this tab hasn't seen" {
+  tab = open_sample()
+  tab.type("Summer minimum", "5 nights")
+  tab.type("Summer minimum", "6 nights")
+  tab.click("Undo the last change")
+  clicks = each<List<Text>>(
+    ["Show the biggest missed booking", "Book Weeks in"],
+    ["Gap in Fern on 25 Feb", "Make the swap"],
+    ["Undo the last change"],
+    ["Redo"],
+    ["Data", "Start over"],
+    ["Data", "Make up another year"],
+  )
+
+  saved = save_unheard(tab)
+  for target in clicks { tab.click(target) }
+
+  expect tab.stored(:local, "books") == saved
+  expect tab.texts(css(".row-link b")) == ["Weeks", "Brief"]
+  expect tab.is_visible("Another tab has just changed the books, so nothing was done here.")
+  expect tab.is_disabled("Undo the last change") and tab.is_disabled("Redo")
+
+  // Now that it has caught up, the tab can make changes again.
+  tab.type("Spring minimum", "4 nights")
+  tab.reload()
+  expect money(tab) == "€1,035" and tab.texts(css(".row-link b")) == ["Weeks", "Brief"]
+}
+
+test "changes that can't be saved still add up, and can be undone" {
+  tab = open_sample()
+  tab.set_storage_full(true)
+  book_weeks(tab)
+  tab.type("Spring minimum", "4 nights")
+  expect money(tab) == "€955" and tab.has_text(role(:alert), "couldn't be saved")
+  tab.click("Undo the last change")
+  expect money(tab) == "€445"
 }
