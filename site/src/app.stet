@@ -28,6 +28,9 @@ claim before ledger.save_change(next, _) {
 claim never uses ledger.replace_books except [ledger.save_change, DataDialog]
 claim never uses Storage.set except [ledger.replace_books, ledger.undo, ledger.redo]
 
+// Nothing is saved without first looking for another tab's work.
+claim before Storage.set { ledger.is_up_to_date() returned true }
+
 type Overlay = data | about
 
 view Page() {

@@ -34,20 +34,33 @@ fn save_change(next: Books, message: Str) { replace_books(next, message) }
 
 // Replaces the books as one step that can be undone. Outside this file, only the Data dialog may.
 pub fn replace_books(next: Books, message: Str) {
+  if not is_up_to_date() { return }
   @history.record(@books)
   @store.set(next)
   offer_undo(message)
 }
 
 pub fn undo() {
+  if not is_up_to_date() { return }
   var restored = copy @books
   if @history.undo(edit restored) { @store.set(restored) }
   offer_undo.stop()
 }
 
 pub fn redo() {
+  if not is_up_to_date() { return }
   var restored = copy @books
   if @history.redo(edit restored) { @store.set(restored) }
+}
+
+// Catches up with any other tab, whose news may not have come yet. If that changes the books, what
+// was asked for was meant for other books, and saving it would erase that tab's work.
+fn is_up_to_date() -> Bool {
+  shown = copy @books
+  @store.read_again()
+  if @books == shown { return true }
+  toasts.show("Another tab has just changed the books, so nothing was done here.", kind: :warning)
+  false
 }
 
 // Only the latest change has a toast, so its button never undoes a different one.
