@@ -142,3 +142,13 @@ test "changes that can't be saved still add up, and can be undone" {
   tab.click("Undo the last change")
   expect money(tab) == "€445"
 }
+
+const unreadable = "The year that was saved in this browser can't be read"
+
+test "the page says so if the saved year can't be read" {
+  tab = open_sample()
+  expect not tab.has_text(css("main"), unreadable)
+  tab.store(:local, "books", `{"calendar":`)
+  tab.reload()
+  expect tab.has_text(css("main"), unreadable)
+}
