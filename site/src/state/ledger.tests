@@ -152,3 +152,21 @@ test "the page says so if the saved year can't be read" {
   tab.reload()
   expect tab.has_text(css("main"), unreadable)
 }
+
+test "whatever is wrong with the saved year, it's announced, and kept when it's replaced" {
+  (good, bad) = each(
+    (`"guest":"D","room":"clover"`, `"guest":"D","room":"fern"`),
+    (`"room":"belfry"`, `"room":"attic"`),
+    (`"end":365`, `"end":366`),
+    (`"winter":2`, `"winter":0`),
+    (`"refused"`, `"turned_away"`),
+  )
+
+  tab = open_sample()
+  damaged = json.encode(sample_books()).replace(good, bad)
+  tab.store(:local, "books", damaged)
+  expect tab.has_text(css("main"), unreadable) and tab.stored(:local, "books") == damaged
+  tab.type("Spring minimum", "4 nights")
+  expect not tab.has_text(css("main"), unreadable)
+  expect tab.stored(:local, "books.unread") == damaged
+}
