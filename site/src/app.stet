@@ -44,6 +44,12 @@ view Page() {
       </div>
     </div>
     <main class="page-width">
+      if ledger.is_unreadable {
+        <p class="alert warning" role="alert">
+          "The year that was saved in this browser can't be read, so this is the first made-up "
+          "year. Any change that you make will take the saved one's place."
+        </p>
+      }
       <Charts/>
       <div class="controls">
         <Picks/>

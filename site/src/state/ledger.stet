@@ -16,6 +16,7 @@ var history = undo.History<Books>.new(max_steps: 100)
 live store = storage.slot("books", first_year(), on.outside_change: forget_history())
 
 pub live books = @store.value
+pub live is_unreadable = @store.is_unreadable
 pub live findings = Survey.of(@books.calendar, @books.minimums)
 pub live losses = @findings.losses()
 pub live refusals = @books.refusals()
