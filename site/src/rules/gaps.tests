@@ -23,6 +23,11 @@ test "a gap that a swap would have closed comes from the room assignment" {
   expect swapped(rows) == ["AA.....", "BBBxx.."]
 }
 
+test "a gap can be closed by moving a guest into it" {
+  expect swapped(["AA.BB", "..c.."]) == ["AAcBB", "....."]
+  expect swapped(["##.##", "..c.."]) == ["##c##", "....."]
+}
+
 test "two gaps on neighboring nights can be joined into one that sells" {
   rows = ["AA.bbb", "CCC.dd"]
   expect swapped(rows) == ["AA..dd", "CCCbbb"]
