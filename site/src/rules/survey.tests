@@ -78,13 +78,16 @@ fn stranded_in(grid: Grid, minimums: Minimums) -> Int {
 fn traded(stays: [Stay], guest: Size, other: Room) -> List<Stay> {
   rooms = [stays[guest].room, other]
   var (first, end) = (Int(stays[guest].span.first), stays[guest].span.end)
-  for _ in stays {
+  loop {
+    nights_before = end - first
     for it in stays {
       if rooms.has(it.room) and it.span.first < end and first < it.span.end {
         first = min(first, it.span.first)
         end = max(end, it.span.end)
       }
     }
+
+    if end - first == nights_before { break }
   }
 
   stays.map(it => {
@@ -96,14 +99,21 @@ fn traded(stays: [Stay], guest: Size, other: Room) -> List<Stay> {
   })
 }
 
-// Returns the number of moves, and of nights freed, for each swap that would close the gap.
-fn swaps_for(case: Crowd, grid: Grid, room: Room, gap: Span, beside: [Size]) -> List<(Int, Int)> {
+// Returns the number of moves, and of nights freed, for each swap that would close the gap. It
+// tries every guest within a week of it, since no minimum reaches further.
+fn swaps_for(case: Crowd, grid: Grid, room: Room, gap: Span) -> List<(Int, Int)> {
   stays = case.calendar.stays
   var found = List<(Int, Int)>()
-  for guest in beside {
-    for other in Room.all.filter(it => it.room_type == room.room_type and it != room) {
+  for guest, stay in stays {
+    if stay.span.end < gap.first - 7 or stay.span.first > gap.end + 7 { continue }
+    for other in Room.all.filter(it => it.room_type == stay.room.room_type and it != stay.room) {
+      if stay.room != room and other != room { continue }
       after = traded(stays, guest, other)
-      moved = after.filter(it => not stays.has(it))
+      var moved = List<Stay>()
+      for i, it in after {
+        if it != stays[i] { moved.push(it) }
+      }
+
       if moved.size > 6 or moved.any(it => it.chose_room) { continue }
       next = grid_of(case.calendar, after) else continue
       left = gaps_of(next[Int(room)], case.minimums)
@@ -132,7 +142,7 @@ fn compare(case: Crowd) -> List<Gap> {
       source = beside.max().map(stay => stays[stay].source)
       expect gap.left_by == beside.max() and gap.source == source
 
-      swaps = swaps_for(case, grid, room, gap.span, beside)
+      swaps = swaps_for(case, grid, room, gap.span)
       expect gap.swap?.moves.size == swaps.map(it => it.0).min()
       if gap.swap is some(swap) { expect swaps.has((swap.moves.size, swap.nights_freed)) }
 
