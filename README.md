@@ -27,9 +27,9 @@ The brief leaves these open, so they're this page's own choices.
   Empty nights that reach either end of the year count as open.
 - **Stranded money** is the list price of those nights, which is the most that they could have earned.
 - **Each gap has one cause,** the first of these that fits:
-  1. *Room assignment,* if moving a guest beside it to an equivalent room, and swapping back whoever
-     is in the way, closes it in six moves or fewer, and leaves at least that gap's length fewer
-     nights stranded. Swaps among three rooms aren't tried, so more gaps may be avoidable than it says.
+  1. *Room assignment,* if moving a guest between its room and an equivalent one, and swapping back
+     whoever is in the way, closes it in six moves or fewer, and leaves at least that gap's length
+     fewer nights stranded. Swaps among three rooms aren't tried, so more gaps may be avoidable than it says.
   2. *Booking source,* if it's a single night, and the later booked of the stays on either side came
      from an agency or a tour operator.
   3. *Minimum stay,* otherwise.
@@ -89,7 +89,7 @@ experimental.
   of the year, and minimums from one to seven nights.
 - That a swap is found whenever "How it counts" allows one, that it's the smallest, and which booking
   left each gap, and so the choice between the other two causes. These are compared with a slow model,
-  on 300 such calendars and a made-up year.
+  on 500 such calendars and a made-up year.
 - Each night's season, weekday, minimum and price, against its date.
 - Which nights and inquiries the filters pick, and a chart's sums while its own bars are picked.
 - The made-up years, reading and writing CSV, that a change does get saved, and undo.

@@ -159,7 +159,7 @@ test "the gaps of crowded calendars, and their causes, agree with the model" {
   set_time_limit(120s)
   var rng = random.new(1)
   var gaps = List<Gap>()
-  for _ in 0..300 { gaps.append(compare(crowd(edit rng))) }
+  for _ in 0..500 { gaps.append(compare(crowd(edit rng))) }
 
   // The calendars have to show every cause in every type of room, and some long swaps.
   for room_type in house.RoomType.all {

@@ -10,6 +10,9 @@ pub const most_moves = 6
 // `nights_freed` is how many fewer nights are stranded in the whole house.
 pub data Swap { moves: List<Move>, nights_freed: Int }
 
+// Each of the moves is between a gap's room and `other`.
+data Candidate { other: Room, moves: List<Move> }
+
 spec fn stranded_in_house(calendar: Calendar, minimums: Minimums) -> Int {
   Room.all.sum(room => stranded_in_room(calendar, minimums, room))
 }
@@ -39,12 +42,13 @@ pub fn closing_swap(calendar: Calendar, minimums: Minimums, room: Room, gap: Spa
     swap.nights_freed == stranded_in_house(calendar, minimums) - stranded_in_house(after, minimums)
   }
 
-  for moves in candidates(calendar, room, gap) {
+  for candidate in candidates(calendar, room, gap) {
+    Candidate { other, moves } = candidate
     after = calendar.shuffled(moves) else continue
     if states_of(after, minimums, room)[gap.first..gap.end].has(:stranded) { continue }
-    rooms = [room, moves[0].to]
+    rooms = [room, other]
     nights_freed = stranded_in(calendar, minimums, rooms) - stranded_in(after, minimums, rooms)
-    proof only_two_rooms_change(calendar, after, minimums, moves, room, moves[0].to)
+    proof only_two_rooms_change(calendar, after, minimums, moves, room, other)
     if nights_freed >= gap.size() { return Swap { moves, nights_freed } }
   }
 
@@ -68,33 +72,40 @@ pub fn neighbors(calendar: Calendar, room: Room, gap: Span) -> List<Size> {
   found
 }
 
-// Each candidate begins by moving one of the gap's neighbors. The smallest come first.
-fn candidates(calendar: Calendar, room: Room, gap: Span) -> List<List<Move>> {
-  claim every moves in result {
-    1 <= moves.size <= most_moves
-      and moves[0].to != room
-      and is_between(calendar, moves, room, moves[0].to)
+// Each candidate begins by moving one of the gap's neighbors away, or a guest from an equivalent
+// room into it. The smallest come first.
+fn candidates(calendar: Calendar, room: Room, gap: Span) -> List<Candidate> {
+  claim every it in result {
+    1 <= it.moves.size <= most_moves
+      and it.other != room
+      and is_between(calendar, it.moves, room, it.other)
   }
 
-  var found = List<List<Move>>()
+  others = room.room_type.rooms().filter(other => other != room)
+  var found = List<Candidate>()
   for stay in neighbors(calendar, room, gap) {
-    for other in room.room_type.rooms() {
-      if other != room and knock_on_moves(calendar, stay, other) is some(moves) {
-        found.push(moves)
-      }
+    for other in others {
+      moves = knock_on_moves(calendar, stay, other) else continue
+      found.push(Candidate { other, moves })
     }
   }
 
-  found.sorted_by(moves => moves.size)
+  // A guest who'd need more than the empty nights is already part of a neighbor's swap.
+  for i, stay in calendar.stays {
+    if stay.span.overlaps(gap) and others.has(stay.room) and calendar.is_free(room, stay.span) {
+      moves = knock_on_moves(calendar, i, room) else continue
+      found.push(Candidate { other: stay.room, moves })
+    }
+  }
+
+  found.sorted_by(it => it.moves.size)
 }
 
 // Moves one guest. Whoever is in their way goes to the room that they left, and so on.
 fn knock_on_moves(calendar: Calendar, first: Size, to: Room) -> List<Move>? {
   require first < calendar.stays.size
   claim if result is some(moves) {
-    1 <= moves.size <= most_moves
-      and moves[0].to == to
-      and is_between(calendar, moves, calendar.stays[first].room, to)
+    1 <= moves.size <= most_moves and is_between(calendar, moves, calendar.stays[first].room, to)
   }
 
   var moves: List<Move> = [Move { stay: first, to }]

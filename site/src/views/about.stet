@@ -21,8 +21,9 @@ pub view About(on.close) {
     <dl>
       <dt><CauseBadge cause={:assignment}/></dt>
       <dd>
-        "Moving a guest beside it to an equivalent room, and swapping back whoever is in the way, "
-        "would have closed it in {most_moves} moves or fewer, without stranding its nights elsewhere."
+        "Moving a guest between its room and an equivalent one, and swapping back whoever is in the "
+        "way, would have closed it in {most_moves} moves or fewer, without stranding its nights "
+        "elsewhere."
       </dd>
       <dt><CauseBadge cause={:source}/></dt>
       <dd>
