@@ -79,3 +79,8 @@ test "a gap whose last nights are open still belongs to the booking that follows
   gap = gap_in(["aa...xx"], first: 240)
   expect gap.span.size() == 1 and gap.source == :agency
 }
+
+test "a source isn't blamed for a longer run of empty nights, of which only one is stranded" {
+  // August 31 needs four nights, and the two after it are enough for September's minimum.
+  expect gap_in([each("aa...xx", "xx...aa")], first: 240).cause() == :minimum
+}
