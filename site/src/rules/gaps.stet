@@ -23,6 +23,17 @@ pub fn Gap.examine(calendar: Calendar, minimums: Minimums, room: Room, span: Spa
   claim result.room == room and result.span == span
   claim result.swap == swaps.closing_swap(calendar, minimums, room, span)
 
+  // A source is only blamed for a booking of its own, in that room, and only if the night after
+  // the gap's first wasn't empty too.
+  claim if result.cause() == :source {
+    result.left_by is some(i)
+      and calendar.stays.get(i) is some(stay)
+      and stay.room == room
+      and stay.source.is_outside
+      and span.size() == 1
+      and not calendar.is_vacant(room, span.first + 1)
+  }
+
   left_by = swaps.neighbors(calendar, room, span).max()
   source = left_by.map(stay => calendar.stays[stay].source)
   Gap { room, span, left_by, source, swap: swaps.closing_swap(calendar, minimums, room, span) }

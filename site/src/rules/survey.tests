@@ -146,7 +146,7 @@ fn compare(case: Crowd) -> List<Gap> {
       expect gap.swap?.moves.size == swaps.map(it => it.0).min()
       if gap.swap is some(swap) { expect swaps.has((swap.moves.size, swap.nights_freed)) }
 
-      is_blamed = gap.span.end == gap.span.first + 1 and source is some(:agency | :tour)
+      is_blamed = expected[j].1 == gap.span.first + 1 and source is some(:agency | :tour)
       expect gap.cause()
         == if not swaps.is_empty() { :assignment } else if is_blamed { :source } else { :minimum }
     }
