@@ -30,8 +30,8 @@ The brief leaves these open, so they're this page's own choices.
   1. *Room assignment,* if moving a guest between its room and an equivalent one, and swapping back
      whoever is in the way, closes it in six moves or fewer, and leaves at least that gap's length
      fewer nights stranded. Swaps among three rooms aren't tried, so more gaps may be avoidable than it says.
-  2. *Booking source,* if it's a single night, and the later booked of the stays on either side came
-     from an agency or a tour operator.
+  2. *Booking source,* if it's a lone empty night, and the later booked of the stays on either side
+     came from an agency or a tour operator.
   3. *Minimum stay,* otherwise.
 - **The source chart** puts every gap under the source of that later booking, whatever its cause.
 - **Shuffles use hindsight.** They keep every stay of the year, even one booked after the inquiry.

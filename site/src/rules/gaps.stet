@@ -17,14 +17,15 @@ pub data Gap {
   left_by: Size?,
   source: Source?,
   swap: Swap?,
+  // Where the minimum falls, a gap of one night may be followed by empty nights that are open.
+  is_lone_night: Bool,
 }
 
 pub fn Gap.examine(calendar: Calendar, minimums: Minimums, room: Room, span: Span) -> Gap {
   claim result.room == room and result.span == span
   claim result.swap == swaps.closing_swap(calendar, minimums, room, span)
 
-  // A source is only blamed for a booking of its own, in that room, and only if the night after
-  // the gap's first wasn't empty too.
+  // A source is only blamed for a lone empty night, and for a booking of its own in that room.
   claim if result.cause() == :source {
     result.left_by is some(i)
       and calendar.stays.get(i) is some(stay)
@@ -36,10 +37,14 @@ pub fn Gap.examine(calendar: Calendar, minimums: Minimums, room: Room, span: Spa
 
   left_by = swaps.neighbors(calendar, room, span).max()
   source = left_by.map(stay => calendar.stays[stay].source)
-  Gap { room, span, left_by, source, swap: swaps.closing_swap(calendar, minimums, room, span) }
+  swap = swaps.closing_swap(calendar, minimums, room, span)
+  is_lone_night = span.size() == 1
+    and Span.starting(span.end, 1) is some(next)
+    and not calendar.is_free(room, next)
+  Gap { room, span, left_by, source, swap, is_lone_night }
 }
 
-// A swap comes first, since it costs nothing. Two nights or more could have been sold under a
+// A swap comes first, since it costs nothing. Two empty nights or more could have been sold under a
 // gentler minimum, whoever left them. A single night is blamed on its source only if the house had
 // no say in that booking's dates.
 pub fn Gap.cause(self) -> Cause {
@@ -47,7 +52,7 @@ pub fn Gap.cause(self) -> Cause {
 
   if @swap is not none { return :assignment }
   is_outside = @source?.is_outside else false
-  if @span.size() == 1 and is_outside { :source } else { :minimum }
+  if @is_lone_night and is_outside { :source } else { :minimum }
 }
 
 pub spec fn Gap.covers(self, room: Room, night: Int) -> Bool { @room == room and @span.has(night) }

@@ -27,8 +27,8 @@ pub view About(on.close) {
       </dd>
       <dt><CauseBadge cause={:source}/></dt>
       <dd>
-        "It's a single night, and the later of the bookings on either side came from an agency or "
-        "a tour operator, whose dates the house has no say in."
+        "It's a lone empty night, and the later of the bookings on either side came from an agency "
+        "or a tour operator, whose dates the house has no say in."
       </dd>
       <dt><CauseBadge cause={:minimum}/></dt>
       <dd>"Otherwise, only the house's own rule kept it off sale."</dd>
