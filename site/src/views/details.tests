@@ -68,6 +68,12 @@ test "all of the guests who would have to give up their rooms are named and mark
   expect tab.texts(css(".holding")) == ["A", "C"]
 }
 
+test "a guest isn't said to have to give up their room, when another could instead" {
+  // A could move to Clover, or B to Fern.
+  expect verdict(open_case(["AA..", "..BB"], 0, 4))
+    == "A bed was empty every night, but someone would have had to give up a room that they chose. It would have been enough for A to agree."
+}
+
 test "closures can be what's in the way" {
   expect verdict(open_case(["##..", "..##"], 0, 4)).contains("closures mean")
 }

@@ -73,3 +73,11 @@ test "a gap that runs into another season is explained by the minimum where it b
   tab.click("Gap in Fern on 28 Feb")
   expect tab.is_visible("2 nights stranded in Fern") and verdict(tab).contains("5-night minimum")
 }
+
+test "the minimum isn't called the only cause, since shuffles among three rooms aren't tried" {
+  // Moving c to Heather, and then b to Clover, would close the gap.
+  tab = open_books(Books { calendar: sketch(["AA.bb..", "cccc...", "....DDD"]), refused: [] })
+  expect tab.texts(css(".cause strong")) == ["€80", "€0", "€0"]
+  expect tab.texts(css(".cause[data-cause=minimum] .meaning"))
+    == ["Too short for the minimum, and no simple swap closes the gap."]
+}
