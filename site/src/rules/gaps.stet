@@ -5,7 +5,7 @@ import ./house { Minimums, Room, Source }
 import ./swaps { Swap }
 
 pub table Cause | label: Str         | short: Str   | meaning: Str {
-  minimum       | "Minimum stays"    | "Minimum"    | "Only the house's own rule kept these nights off sale."
+  minimum       | "Minimum stays"    | "Minimum"    | "Too short for the minimum, and no simple swap closes the gap."
   source        | "Booking sources"  | "Source"     | "An agency or tour booking left a single night beside it."
   assignment    | "Room assignments" | "Assignment" | "A swap between equivalent rooms would have closed the gap."
 }

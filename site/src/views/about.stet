@@ -31,7 +31,10 @@ pub view About(on.close) {
         "or a tour operator, whose dates the house has no say in."
       </dd>
       <dt><CauseBadge cause={:minimum}/></dt>
-      <dd>"Otherwise, only the house's own rule kept it off sale."</dd>
+      <dd>
+        "It's any other gap. Shuffles among three rooms or more aren't tried, and might close a few "
+        "of these."
+      </dd>
     </dl>
     <h3>"What a shuffle promises"</h3>
     <p>

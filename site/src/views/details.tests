@@ -58,13 +58,14 @@ test "an inquiry that couldn't have been taken says why, and has no moves" {
 
 test "a guest who chose their room is named, and isn't moved" {
   tab = open_case(["AA...cc", "..BB..."], 0, 5)
-  expect verdict(tab).contains("but A would have had to give up a room that they chose")
+  expect verdict(tab).ends_with("a room that they chose. It would have been enough for A to agree.")
   expect tab.count(css(".moves li")) == 0
 }
 
 test "all of the guests who would have to give up their rooms are named and marked" {
   tab = open_case(["AAbbCC......", "......DDEEFF"], 0, 12)
-  expect verdict(tab).contains("but A and C would have had to give up a room that they chose")
+  expect verdict(tab)
+    .ends_with("a room that they chose. It would have been enough for A and C to agree.")
   expect tab.texts(css(".holding")) == ["A", "C"]
 }
 

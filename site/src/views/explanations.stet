@@ -25,7 +25,7 @@ pub fn of_verdict(books: Books, verdict: Verdict) -> Text {
     }
     :held_by(stays) => {
       guests = words.listed(stays.map(stay => books.calendar.stays[stay].guest))
-      "A bed was empty every night, but {guests} would have had to give up a room that they chose."
+      "A bed was empty every night, but someone would have had to give up a room that they chose. It would have been enough for {guests} to agree."
     }
     :cut_by_closures => {
       "A bed was empty every night, but closures mean that someone would have had to change rooms in the middle of a stay."
