@@ -56,3 +56,12 @@ test "a gap and an inquiry are explained by the minimum that's being tried" {
   tab.click("Gap in Hayloft on 1 Mar")
   expect tab.has_text(css(".verdict"), "too short for the 5-night minimum")
 }
+
+test "Undo doesn't bring back a selection in rooms that have since been filtered out" {
+  tab = open_sample()
+  tab.click("Gap in Fern on 25 Feb")
+  tab.type("Winter minimum", "1 night")
+  tab.click("Family loft: €320")
+  tab.click("Undo the last change")
+  expect tab.is_visible("Could they have stayed?") and not tab.is_visible("Make the swap")
+}
