@@ -16,6 +16,9 @@ pub live gaps =
 
 pub live refusals = ledger.refusals.filter(it => @filter.shows_inquiry(it.inquiry))
 
+// Whatever is selected is in rooms that the calendar draws.
+tested claim if selection.room_type is some(it) { @filter.allows(:room_type(it)) }
+
 pub fn toggle(pick: Pick) {
   @filter.toggle(pick)
   if selection.room_type is some(it) and not @filter.allows(:room_type(it)) { selection.clear() }
