@@ -21,7 +21,10 @@ tested claim if selection.room_type is some(it) { @filter.allows(:room_type(it))
 
 pub fn toggle(pick: Pick) {
   @filter.toggle(pick)
-  if selection.room_type is some(it) and not @filter.allows(:room_type(it)) { selection.clear() }
+
+  // A selection that has left the books ends here too, or Undo could bring it back in hidden rooms.
+  is_in_view = selection.room_type is some(it) and @filter.allows(:room_type(it))
+  if not is_in_view { selection.clear() }
   if pick is :season(_) { show_worst_month() }
 }
 
