@@ -52,6 +52,11 @@ test "a bad row is named, with what's wrong with it" {
   expect problem("") == "1: there's no column named “kind”"
 }
 
+test "a line break in a name doesn't throw off the number of a later row" {
+  expect problem(header + first_stay.replace("Ito", "\"Ito\nand dog\"") + "stay,Ng\n")
+    .starts_with("3: ")
+}
+
 test "nights outside the year are refused" {
   when = each(
     "2026-12-31,2",
