@@ -57,6 +57,26 @@ test "a line break in a name doesn't throw off the number of a later row" {
     .starts_with("3: ")
 }
 
+test "every kind of bad row gets the number that a spreadsheet shows" {
+  above = each(0..3)
+  between = each(0..3)
+  name = each("Ito", "\"I\nt\no\"")
+  bad = each(
+    "stay,Ng,attic,2026-01-12,2,phone,",
+    "stay,Ng",
+    "stay,\"N\ng\",tern,2026-01-12,2,phone,,,",
+    "stay,N\"g,tern,2026-01-12,2,phone,",
+    "stay,\"N\ng\"x,tern,2026-01-12,2,phone,",
+    "stay,\"Ng,tern,2026-01-12,2,phone,",
+  )
+
+  top = "\n".repeat(above)
+  text = top + header + first_stay.replace("Ito", name) + "\n".repeat(between) + bad + "\n"
+  expect problem(text).starts_with("{above + between + 3}: ")
+  expect problem(top + header.replace("room,", "")).starts_with("{above + 1}: ")
+  expect problem(top + header.replace("kind", "name")).starts_with("{above + 1}: ")
+}
+
 test "nights outside the year are refused" {
   when = each(
     "2026-12-31,2",
