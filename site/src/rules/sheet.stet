@@ -46,22 +46,25 @@ fn cells(kind: Str, name: Str, room: Str, span: Span) -> List<Text> {
 pub fn read(text: Str, minimums: Minimums) -> Books fails BadRow {
   // Only the header is used to guess the separator, since a name may be full of another.
   separator = csv.guess_separator(text.lines().first_where(line => not line.is_blank()) else "")
-  var reader = csv.named_reader(text, separator) catch e { fail unreadable(e) }
-  reader.rename_columns(name => name.trim().lower_ascii()) catch e { fail unreadable(e) }
+  var reader = csv.named_reader(text, separator) catch e { fail unreadable(e.line, e) }
+  reader.rename_columns(name => name.trim().lower_ascii()) catch e {
+    fail unreadable(reader.row_number, e)
+  }
+
   if columns.first_where(name => not reader.names.has(name)) is some(missing) {
-    fail BadRow { row: 1, reason: "there's no column named “{missing}”" }
+    fail BadRow { row: reader.row_number, reason: "there's no column named “{missing}”" }
   }
 
   var books = Books { calendar: Calendar(), refused: [], minimums }
-  while (reader.next() catch e { fail unreadable(e) }) {
+  while (reader.next() catch e { fail unreadable(reader.row_number, e) }) {
     add_row(edit books, reader) catch e { fail BadRow { row: reader.row_number, reason: e.reason } }
   }
 
   books
 }
 
-fn unreadable(error: csv.ParseError) -> BadRow {
-  BadRow { row: error.line, reason: "{error.kind.message()}" }
+fn unreadable(row: Int, error: csv.ParseError) -> BadRow {
+  BadRow { row, reason: "{error.kind.message()}" }
 }
 
 fn add_row(edit books: Books, row: csv.Reader) {
