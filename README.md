@@ -7,6 +7,7 @@ could have been taken by shifting other guests among equivalent rooms.
 - **Pick a bar or a cause** to filter the stranded money and the room calendar.
 - **Select a refused inquiry or a gap** to see the moves drawn on the calendar, before and after.
   You can keep a shuffle, and undo it.
+- **Stays** lists and searches every stay and closure, and takes the calendar to the one you pick.
 - **Try another minimum stay** for any season, on the same bookings.
 - **Data** makes up another year, or downloads this one as CSV for you to change and open again.
 

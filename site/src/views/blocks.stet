@@ -8,6 +8,7 @@ import ../rules/survey { losses_in }
 import ../state/focus
 import ../state/ledger
 import ../state/selection
+import ./explanations
 import ./headline { CauseIcon }
 import ./layout { Layout, left }
 import ./words
@@ -22,7 +23,7 @@ pub view Blocks(rows: Layout) {
       top={top}
       class="closure"
       class.aside={is_aside(closure.room)}
-      data-tip="Closed: {closure.reason}"
+      data-tip={explanations.of_closure(closure)}
     >
       <span>{closure.reason}</span>
     </Block>
@@ -59,8 +60,6 @@ fn is_aside(room: Room) -> Bool {
 view StayBlock(position: Size, stay: Stay, top: Int) {
   live step = selection.moves.find_where(move => move.stay == position)
 
-  chose = if stay.chose_room { ", chose this room" } else { "" }
-
   <Block
     span={stay.span}
     top={top}
@@ -68,7 +67,7 @@ view StayBlock(position: Size, stay: Stay, top: Int) {
     class.left-out={is_aside(stay.room) or not focus.filter.allows(:source(stay.source))}
     class.moving={@step is not none}
     class.holding={selection.holders.has(position)}
-    data-tip="{stay.guest}, {words.stay_dates(stay.span)}, booked {stay.source.phrase}{chose}"
+    data-tip={explanations.of_stay(stay)}
   >
     if @step is some(i) { <span class="step">"{i + 1}"</span> }
     if stay.chose_room { <Icon name={icons.pin}/> }

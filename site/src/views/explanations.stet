@@ -1,8 +1,16 @@
-// Puts verdicts and causes into sentences.
+// Puts stays, verdicts and causes into words.
 import ../rules/books { Books }
+import ../rules/calendar { Closure, Stay }
 import ../rules/gaps { Gap }
 import ../rules/inquiries { Verdict }
 import ./words
+
+pub fn of_stay(stay: Stay) -> Text {
+  chose = if stay.chose_room { ", chose this room" } else { "" }
+  "{stay.guest}, {words.stay_dates(stay.span)}, booked {stay.source.phrase}{chose}"
+}
+
+pub fn of_closure(closure: Closure) -> Text { "Closed: {closure.reason}" }
 
 pub fn of_verdict(books: Books, verdict: Verdict) -> Text {
   match verdict {

@@ -1,15 +1,16 @@
-// The panel beside the calendar, which lists either the refused inquiries or the gaps.
+// The panel beside the calendar, which lists the refused inquiries, the gaps or the stays.
 import widgets/tabs
 import ../state/focus
 import ./gap_list { GapList }
 import ./refusal_list { RefusalList }
+import ./stay_list { StayList }
 
-type Listing = refusals | gaps
+type Listing = refusals | gaps | stays
 
 pub view Lists() {
   var listing = Listing.refusals
 
-  <section class="panel lists" aria-label="Refused inquiries and gaps">
+  <section class="panel lists" aria-label="Refused inquiries, gaps and stays">
     <tabs.Tabs
       id="lists"
       aria-label="Lists"
@@ -21,6 +22,7 @@ pub view Lists() {
         match item {
           :refusals => "Refused inquiries ({focus.refusals.size})"
           :gaps => "Gaps ({focus.gaps.size})"
+          :stays => "Stays"
         }
       }
     </tabs.Tabs>
@@ -34,6 +36,7 @@ pub view Lists() {
           <p class="hint">"Select one, here or on the calendar, to see its cause."</p>
           <GapList/>
         }
+        :stays => <StayList/>
       }
     </tabs.Panel>
   </section>

@@ -8,10 +8,11 @@ pub view MinimumStays() {
   <div class="minimums" role="group" aria-label="Minimum stays">
     <b>"Try another minimum stay"</b>
     for season in Season.all {
-      <label data-tip="For arrivals in {season.months}">
+      <label>
         {season.label}
         <select
           aria-label="{season.label} minimum"
+          data-tip="For arrivals in {season.months}"
           value={ledger.books.minimums.during(season)}
           on.change={set_minimum(season, value)}
         >
