@@ -66,6 +66,13 @@ pub fn judge(calendar: Calendar, minimums: Minimums, inquiry: Inquiry) -> Verdic
 
   claim result is :too_short(_) | :full(_) or nights_without_room(calendar, inquiry).is_empty()
 
+  // Nobody is turned away for want of space, or moved, while a room is free for the whole stay.
+  claim every room: Room {
+    if room.room_type == inquiry.room_type and calendar.is_free(room, inquiry.span) {
+      result is :too_short(_) or result.outcome() == :free
+    }
+  }
+
   // Only guests who chose their rooms are named, and if they gave those up there would be space.
   claim if result is :held_by(stays) {
     not stays.is_empty()
@@ -75,6 +82,8 @@ pub fn judge(calendar: Calendar, minimums: Minimums, inquiry: Inquiry) -> Verdic
 
   minimum = minimums.on(inquiry.span.first)
   if inquiry.span.size() < minimum { return :too_short(minimum) }
+  free = inquiry.room_type.rooms().first_where(room => calendar.is_free(room, inquiry.span))
+  if free is some(room) { return :fits(Plan { room, moves: [] }) }
   full = full_nights(calendar, inquiry)
   if not full.is_empty() { return :full(full) }
 
