@@ -19,6 +19,25 @@ experimental, and it has only been tried in Chromium.
     stet prove          # proves the claims
     stet release        # writes the site to site/dist
 
+## Open questions for the owner
+
+1. **Should shuffles among three rooms make a gap avoidable?** Only swaps between two are tried. In
+   three made-up years, a wider search closed at least 1 to 4 more of about 140 gaps, worth €130 to
+   €925, which are blamed on the minimum or a source today. It would slow every change.
+2. **Should "Room assignments" be what could all be had at once?** It adds up gaps that are judged
+   alone. The first year shows €15,980, and making swaps until none is left frees €13,880.
+3. **Should a shuffle use only what was known at the time?** It uses hindsight, so a later booking
+   can make an inquiry "Full". The alternative needs a date on each booking and inquiry.
+4. **Should replacing the year ask first?** The Data dialog doesn't. Undo brings the old year back,
+   but only until a reload or another tab's change. After that it's gone, unless it was downloaded.
+5. **Should the minimum stays go with a year?** A CSV file doesn't hold them, so one that's opened
+   under other minimums gives other figures. A made-up year resets them.
+6. **Should a CSV file's dates be taken in local formats?** Only 2026-07-31 is, and a spreadsheet may
+   save them as 7/31/2026. Guessing could swap days and months, so such a file is refused.
+7. **Is 1,000 the right limit on refused inquiries?** With a made-up year's stays, that many load in
+   about a second. In a packed year with no day on which all of a type's rooms change hands, they
+   stall the page for 15 to 40 seconds, at each load and each change.
+
 ## How it counts
 
 The brief leaves these open, so they're this page's own choices.
@@ -30,7 +49,7 @@ The brief leaves these open, so they're this page's own choices.
 - **Each gap has one cause,** the first of these that fits:
   1. *Room assignment,* if moving a guest between its room and an equivalent one, and swapping back
      whoever is in the way, closes it in six moves or fewer, and leaves at least that gap's length
-     fewer nights stranded. Swaps among three rooms aren't tried, so more gaps may be avoidable than it says.
+     fewer nights stranded.
   2. *Booking source,* if it's a lone empty night, and the later booked of the stays on either side
      came from an agency or a tour operator.
   3. *Minimum stay,* otherwise.
@@ -39,10 +58,14 @@ The brief leaves these open, so they're this page's own choices.
   Each inquiry and each gap is judged alone, so keeping one shuffle can rule out another.
 - **Filters.** The money follows every pick. The calendar hides other room types and dims the rest,
   and its counts follow season, weekday and room type. Inquiries follow room type and season of
-  arrival. A gap is listed, at its whole worth, if any of its nights is in view.
+  arrival. A gap is listed, at its whole worth, if any of its nights is in view. The list of stays
+  follows room type.
 - **A CSV file** has to use this house's rooms and year, with at most 1,000 refused inquiries. It's
   taken whole or not at all. It doesn't hold the minimum stays, so opening one keeps those that
   you're trying, while a made-up year brings back the usual ones.
+- **Saving.** A change that would erase another tab's unseen work does nothing, and says so. If
+  the saved year can't be read, the page says so and shows the first one. The next change replaces
+  it, and keeps its text in the browser's storage, under "books.unread".
 
 ## The rules that it keeps
 
@@ -58,16 +81,20 @@ The brief leaves these open, so they're this page's own choices.
   same as the gaps' worths. A chart with none of its bars picked adds up to the money in view.
 - Each refused inquiry is judged on the books' own calendar and minimums. It's called too short just
   when it's under the minimum. If it's long enough, it's called full just when some night had no room
-  of its type, and all such nights are listed.
+  of its type, and all such nights are listed. If it's long enough and a room of its type is free
+  for the whole stay, it fits without moving anyone.
 - Booking an inquiry in, or making a swap, makes the listed moves and no others, and keeps the
   minimum stays. A booking adds that guest on the dates that they asked for, and takes just that
   inquiry off the list.
 - Whatever a button saves is the shuffle that's on show, or else changes only the minimum stays. The
   exceptions are Undo, Redo and the Data dialog, and nothing else can write the books.
 - A swap has at most six moves, and a gap is blamed on room assignment just when one was found.
+- A source is blamed only for a gap of one night whose next night is taken, and only for an agency's
+  or a tour operator's booking in that room.
+- Nothing is saved unless the check for another tab's work has passed. That check is only tested.
 
-**Checked on every call.** The searches aren't proved. Each of their answers goes through a check
-before it's shown, and it's that check that's proved.
+**Checked on every call.** The searches aren't proved. Each shuffle that they find goes through a check
+before it's shown, and it's that check that's proved. When they find none, nothing checks that.
 
 - A proposed shuffle never splits a stay, changes its dates or its type of room, double-books a room,
   or moves a guest who chose their room.
@@ -79,8 +106,9 @@ before it's shown, and it's that check that's proved.
 
 **Where the proofs stop.** They take each night's season, minimum and price from the same functions
 as the code does. They don't say which books and filters a view passes to the rules, or what it draws
-from the answers. The claim about what a button saves rests on Stet's model of a page, which is
-experimental.
+from the answers. The claims about what's saved rest on Stet's model of a page, which is
+experimental. Browsers don't lock their storage, so of two tabs that save within a few milliseconds,
+one can still lose its change.
 
 **Only tested:**
 
@@ -92,7 +120,8 @@ experimental.
   left each gap, and so the choice between the other two causes. These are compared with a slow model,
   on 500 such calendars and a made-up year.
 - Each night's season, weekday, minimum and price, against its date.
-- Which nights and inquiries the filters pick, and a chart's sums while its own bars are picked.
+- Which nights and inquiries the filters pick, a chart's sums while its own bars are picked, and
+  that whatever is selected is in rooms that the calendar draws.
 - The made-up years, reading and writing CSV, that a change does get saved, and undo.
 - Everything that's drawn. Page tests read the figures, lists, blocks and arrows back from
   fortnights that were worked out by hand.

@@ -10,6 +10,7 @@ import ./inquiries { Inquiry }
 const columns: List<Text> = ["kind", "name", "room", "arrival", "nights", "source", "chose_room"]
 
 // Every inquiry is searched again after each change, so many more than this would stall the page.
+// In a year that's packed with overlapping stays, even this many do.
 const most_refusals = 1000
 
 // `row` is the number that a spreadsheet shows.
