@@ -24,8 +24,10 @@ fn Row.span(self) -> Span {
 }
 
 fn rows_for(calendar: Calendar) -> List<Row> {
-  stays = calendar.stays.map(it => row_for(it.span, it.room, it.guest, it.source.label, of_stay(it)))
-  closures = calendar.closures.map(it => row_for(it.span, it.room, it.reason, "Closed", of_closure(it)))
+  stays =
+    calendar.stays.map(it => row_for(it.span, it.room, it.guest, it.source.label, of_stay(it)))
+  closures =
+    calendar.closures.map(it => row_for(it.span, it.room, it.reason, "Closed", of_closure(it)))
   stays + closures
 }
 
