@@ -19,28 +19,9 @@ experimental, and it has only been tried in Chromium.
     stet prove          # proves the claims
     stet release        # writes the site to site/dist
 
-## Open questions for the owner
-
-1. **Should shuffles among three rooms make a gap avoidable?** Only swaps between two are tried. In
-   three made-up years, a wider search closed at least 1 to 4 more of about 140 gaps, worth €130 to
-   €925, which are blamed on the minimum or a source today. It would slow every change.
-2. **Should "Room assignments" be what could all be had at once?** It adds up gaps that are judged
-   alone. The first year shows €15,980, and making swaps until none is left frees €13,880.
-3. **Should a shuffle use only what was known at the time?** It uses hindsight, so a later booking
-   can make an inquiry "Full". The alternative needs a date on each booking and inquiry.
-4. **Should replacing the year ask first?** The Data dialog doesn't. Undo brings the old year back,
-   but only until a reload or another tab's change. After that it's gone, unless it was downloaded.
-5. **Should the minimum stays go with a year?** A CSV file doesn't hold them, so one that's opened
-   under other minimums gives other figures. A made-up year resets them.
-6. **Should a CSV file's dates be taken in local formats?** Only 2026-07-31 is, and a spreadsheet may
-   save them as 7/31/2026. Guessing could swap days and months, so such a file is refused.
-7. **Is 1,000 the right limit on refused inquiries?** With a made-up year's stays, that many load in
-   about a second. In a packed year with no day on which all of a type's rooms change hands, they
-   stall the page for 15 to 40 seconds, at each load and each change.
-
 ## How it counts
 
-The brief leaves these open, so they're this page's own choices.
+The brief leaves these open, so they're the owner's decisions or this page's own choices.
 
 - **An empty night is stranded** if no stay that meets the minimum could take it in. The minimum is
   the one for the season of arrival, so where it falls, only the start of a gap may be stranded.
@@ -49,20 +30,47 @@ The brief leaves these open, so they're this page's own choices.
 - **Each gap has one cause,** the first of these that fits:
   1. *Room assignment,* if moving a guest between its room and an equivalent one, and swapping back
      whoever is in the way, closes it in six moves or fewer, and leaves at least that gap's length
-     fewer nights stranded.
+     fewer nights stranded. Only such swaps between two rooms count, so a gap that a shuffle among
+     three would close gets one of the other causes.
   2. *Booking source,* if it's a lone empty night, and the later booked of the stays on either side
      came from an agency or a tour operator.
   3. *Minimum stay,* otherwise.
+- **"Room assignments" adds up gaps that are judged alone,** so it can be more than could be had all
+  at once. The first year shows €15,980, and making swaps until none is left frees €13,880.
 - **The source chart** puts every gap under the source of that later booking, whatever its cause.
-- **Shuffles use hindsight.** They keep every stay of the year, even one booked after the inquiry.
-  Each inquiry and each gap is judged alone, so keeping one shuffle can rule out another.
+- **Shuffles use hindsight.** They keep every stay of the year, even one booked after the inquiry,
+  so a later booking can make an inquiry "Full". Each inquiry and each gap is judged alone, so
+  keeping one shuffle can rule out another.
 - **Filters.** The money follows every pick. The calendar hides other room types and dims the rest,
   and its counts follow season, weekday and room type. Inquiries follow room type and season of
   arrival. A gap is listed, at its whole worth, if any of its nights is in view. The list of stays
   follows room type.
-- **A CSV file** has to use this house's rooms and year, with at most 1,000 refused inquiries. It's
-  taken whole or not at all. It doesn't hold the minimum stays, so opening one keeps those that
-  you're trying, while a made-up year brings back the usual ones.
+- **Replacing the year asks first.** That goes for "Make up another year", "Start over" and a good
+  file, unless the year on show is the first made-up one exactly as it came, minimums included.
+  - The question says how many stays and refused inquiries would go. "Download it first" leaves it
+    open, and Undo takes back "Replace". Escape is "Cancel", which has the focus at first.
+  - If the year changes while the question is open, in another tab or by Undo, the question closes
+    and nothing is replaced.
+- **A CSV file** has to use this house's rooms and year. It's taken whole or not at all, and a bad one
+  gets an error that names a row, and no question. A downloaded year opens with the same stays,
+  closures, inquiries and minimums, whatever was on show before.
+- **A file may have 1,000 refused inquiries.** With a made-up year's stays, that many load in about a
+  second. In an artificially packed year they stall the page for 15 to 40 seconds, at each load and
+  each change, and that wait is accepted.
+- **The minimums go with the year.** A download ends with four rows, from winter to autumn, such as
+  `minimum,summer,,,4,,`. A made-up year brings back the usual minimums.
+  - A file sets the minimums that it names, in the same step of Undo, and other seasons keep those on
+    show. The rows may be anywhere below the header, in upper or lower case. Only their "name" and
+    "nights" are read.
+  - An unknown season, a season named twice, or nights that aren't a whole number from 1 to 7 refuse
+    the file.
+- **A file's dates are never guessed.** Besides 2026-07-31, a date may be a day and a month in either
+  order, of one or two digits each, and then 2026 or 26, with slashes, dots or hyphens between.
+  - One order holds for the whole file. The first date that's real in only one order settles it, for
+    the rows above it too, and a date that isn't real in that order refuses the file.
+  - If nothing settles it, the first date that would differ between the two orders refuses the file,
+    and the error gives both readings.
+  - Dates in the form 2026-07-31 may be mixed in, and settle nothing. Downloads use that form.
 - **Saving.** A change that would erase another tab's unseen work does nothing, and says so. If
   the saved year can't be read, the page says so and shows the first one. The next change replaces
   it, and keeps its text in the browser's storage, under "books.unread".
