@@ -1,10 +1,10 @@
-// Writes the stays, closures and refused inquiries as CSV, and reads them back.
+// Writes the stays, closures, refused inquiries and minimum stays as CSV, and reads them back.
 import csv
 import time
 import ./books { Books }
 import ./calendar { Calendar, Closure, Stay }
-import ./dates { Span }
-import ./house { Minimums, Room, RoomType, Source }
+import ./dates { Season, Span }
+import ./house { Minimum, Minimums, Room, RoomType, Source, longest_minimum }
 import ./inquiries { Inquiry }
 
 const columns: List<Text> = ["kind", "name", "room", "arrival", "nights", "source", "chose_room"]
@@ -36,6 +36,10 @@ pub fn write(books: Books) -> Text {
     out.write_row(cells("refused", it.guest, it.room_type.name, it.span) + [it.source.name, ""])
   }
 
+  for season in Season.all {
+    out.write_row(["minimum", season.name, "", "", "{books.minimums.during(season)}", "", ""])
+  }
+
   out.take_text()
 }
 
@@ -43,7 +47,7 @@ fn cells(kind: Str, name: Str, room: Str, span: Span) -> List<Text> {
   [kind, name, room, "{dates.date_of(span.first)}", "{span.size()}"]
 }
 
-// A sheet is taken whole or not at all.
+// A sheet is taken whole or not at all. A season that it doesn't name keeps its one of `minimums`.
 pub fn read(text: Str, minimums: Minimums) -> Books fails BadRow {
   // Only the header is used to guess the separator, since a name may be full of another.
   separator = csv.guess_separator(text.lines().first_where(line => not line.is_blank()) else "")
@@ -57,8 +61,11 @@ pub fn read(text: Str, minimums: Minimums) -> Books fails BadRow {
   }
 
   var books = Books { calendar: Calendar(), refused: [], minimums }
+  var named = Set<Season>()
   while (reader.next() catch e { fail unreadable(reader.row_number, e) }) {
-    add_row(edit books, reader) catch e { fail BadRow { row: reader.row_number, reason: e.reason } }
+    add_row(edit books, edit named, reader) catch e {
+      fail BadRow { row: reader.row_number, reason: e.reason }
+    }
   }
 
   books
@@ -68,21 +75,23 @@ fn unreadable(row: Int, error: csv.ParseError) -> BadRow {
   BadRow { row, reason: "{error.kind.message()}" }
 }
 
-fn add_row(edit books: Books, row: csv.Reader) {
+// `named` has the seasons whose minimums the rows above have set.
+fn add_row(edit books: Books, edit named: Set<Season>, row: csv.Reader) {
   if row.row.all(cell => cell.is_blank()) { return }
 
-  // A space may come before the mark that keeps a cell from running as a formula, or after it.
-  name = Text(csv.unescape_formula((row.get("name") else "").trim()).trim())
-  if name.is_empty() { fail BadCell { reason: "it needs a name" } }
-  span = span_in(row)
   is_added = match word(row, "kind") {
     "stay" => {
+      (guest, span) = (name_in(row), span_in(row))
       (room, source, chose_room) = (room_in(row), source_in(row), chose_room_in(row))
-      books.calendar.book(Stay { guest: name, room, span, source, chose_room })
+      books.calendar.book(Stay { guest, room, span, source, chose_room })
     }
-    "closed" => books.calendar.close(Closure { reason: name, room: room_in(row), span })
-    "refused" => return add_refusal(edit books, name, span, row)
-    else => fail not_one_of("kind", ["stay", "closed", "refused"])
+    "closed" => {
+      (reason, span) = (name_in(row), span_in(row))
+      books.calendar.close(Closure { reason, room: room_in(row), span })
+    }
+    "refused" => return add_refusal(edit books, name_in(row), span_in(row), row)
+    "minimum" => return set_minimum(edit books.minimums, edit named, row)
+    else => fail not_one_of("kind", ["stay", "closed", "refused", "minimum"])
   }
 
   if not is_added {
@@ -102,10 +111,30 @@ fn add_refusal(edit books: Books, guest: Str, span: Span, row: csv.Reader) {
   books.refused.push(Inquiry { guest, room_type, span, source: source_in(row) })
 }
 
+fn set_minimum(edit minimums: Minimums, edit named: Set<Season>, row: csv.Reader) {
+  season = Season.from_name(word(row, "name"))
+    else fail not_one_of("name", Season.all.map(it => Text(it.name)))
+  if named.has(season) {
+    fail BadCell { reason: "an earlier row already has the minimum for {season.name}" }
+  }
+
+  nights = Minimum.of(word(row, "nights").to_int() else 0)
+    else fail BadCell { reason: "its nights have to be a whole number from 1 to {longest_minimum}" }
+  minimums.set(season, nights)
+  named.add(season)
+}
+
 fn word(row: csv.Reader, column: Str) -> Text { (row.get(column) else "").trim().lower_ascii() }
 
 fn not_one_of(column: Str, choices: [Text]) -> BadCell {
   BadCell { reason: "its {column} has to be one of {choices.join(", ")}" }
+}
+
+fn name_in(row: csv.Reader) -> Text {
+  // A space may come before the mark that keeps a cell from running as a formula, or after it.
+  name = Text(csv.unescape_formula((row.get("name") else "").trim()).trim())
+  if name.is_empty() { fail BadCell { reason: "it needs a name" } }
+  name
 }
 
 fn span_in(row: csv.Reader) -> Span {

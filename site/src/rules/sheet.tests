@@ -1,3 +1,5 @@
+import random
+import ./crowded { crowd }
 import ./made_up
 
 const header = "kind,name,room,arrival,nights,source,chose_room\n"
@@ -122,4 +124,47 @@ test "a guest only counts as having chosen their room if the sheet says yes" {
   word = each("yes", "no", "")
   stays = read(header + first_stay.replace("yes", word), Minimums {}).calendar.stays
   expect stays[0].chose_room == (word == "yes")
+}
+
+test "a sheet ends with the minimums, from winter to autumn" {
+  minimums = Minimums { winter: 7, spring: 1, summer: 5, autumn: 3 }
+  expect write(Books { ..made_up.year(3), minimums }).ends_with(
+    "\nminimum,winter,,,7,,\r\nminimum,spring,,,1,,\r\nminimum,summer,,,5,,\r\nminimum,autumn,,,3,,\r\n"
+  )
+}
+
+test "any year reads back the same, whatever minimums were on show" (seed: u16, shown: Minimums) {
+  var rng = random.new(seed)
+  made = crowd(edit rng)
+  inquiry = Inquiry { guest: "summer", room_type: :loft, span: made.window, source: :phone }
+  books = Books { calendar: made.calendar, refused: [inquiry], minimums: made.minimums }
+  expect read(write(books), shown) == books
+}
+
+test "a minimum may be anywhere, in any case, and the other seasons keep theirs" (shown: Minimums) {
+  row = each("minimum,spring,,,7,,\n", "MINIMUM, Spring ,attic,someday, 7 ,fax,maybe\n")
+  rows = each(row + first_stay, first_stay + row)
+  expect read(header + rows, shown) == read(header + first_stay, Minimums { ..shown, spring: 7 })
+  expect read(header + first_stay, shown).minimums == shown
+}
+
+test "a minimum needs a known season that hasn't been named yet" {
+  season = each("fall", "", "summer time")
+  expect problem_with("minimum,{season},,,3,,")
+    == "3: its name has to be one of winter, spring, summer, autumn"
+  expect problem_with("minimum,summer,,,4,,\nminimum,winter,,,4,,\nminimum,SUMMER,,,4,,")
+    == "5: an earlier row already has the minimum for summer"
+}
+
+test "a minimum is a whole number from 1 to 7" {
+  for nights in 1..=7 { expect problem_with("minimum,summer,,,{nights},,") == "none" }
+
+  bad = each("0", "8", "-1", "2.5", "", "four", "99999999999999999999")
+  expect problem_with("minimum,summer,,,{bad},,")
+    == "3: its nights have to be a whole number from 1 to 7"
+}
+
+test "a misspelled minimum is blamed on its kind, and not on its empty arrival" {
+  expect problem_with("minimun,summer,,,4,,")
+    == "3: its kind has to be one of stay, closed, refused, minimum"
 }

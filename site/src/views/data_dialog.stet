@@ -4,6 +4,7 @@ import icons { Icon }
 import uploads
 import widgets/dialog
 import ../rules/books { Books }
+import ../rules/house { longest_minimum }
 import ../rules/made_up
 import ../rules/sheet
 import ../state/focus
@@ -61,6 +62,12 @@ pub view DataDialog(on.close) {
     <p>
       "Download the year, change it in a spreadsheet, and open it here. Each row is a stay, a "
       "closure or a refused inquiry. List the stays in the order in which they were booked."
+    </p>
+    <p>
+      "A row such as "
+      <code>"minimum,summer,,,4,,"</code>
+      " sets a season's minimum stay, from 1 to "
+      "{longest_minimum} nights. A season without one keeps the minimum on show."
     </p>
     <uploads.DropZone class="row" on.files={for file in value { open_file(file) }}>
       <button on.click={download()}><Icon name={icons.download}/>"Download CSV"</button>

@@ -61,7 +61,7 @@ test "starting over brings back the first year" {
   expect money(tab) == at_first
 }
 
-test "a file keeps the minimums that are being tried" {
+test "a file that names no minimums keeps those that are being tried" {
   tab = open_sample()
   tab.type("Winter minimum", "5 nights")
   tab.click("Data")
