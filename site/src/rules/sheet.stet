@@ -1,6 +1,6 @@
 // Writes the stays, closures, refused inquiries and minimum stays as CSV, and reads them back.
 import csv
-import time
+import ./arrivals { Arrival, Settled }
 import ./books { Books }
 import ./calendar { Calendar, Closure, Stay }
 import ./dates { Season, Span }
@@ -60,10 +60,11 @@ pub fn read(text: Str, minimums: Minimums) -> Books fails BadRow {
     fail BadRow { row: reader.row_number, reason: "there's no column named “{missing}”" }
   }
 
+  settled = order_in(copy reader)
   var books = Books { calendar: Calendar(), refused: [], minimums }
   var named = Set<Season>()
   while (reader.next() catch e { fail unreadable(reader.row_number, e) }) {
-    add_row(edit books, edit named, reader) catch e {
+    add_row(edit books, edit named, reader, settled) catch e {
       fail BadRow { row: reader.row_number, reason: e.reason }
     }
   }
@@ -71,25 +72,41 @@ pub fn read(text: Str, minimums: Minimums) -> Books fails BadRow {
   books
 }
 
+// Looks through all of the dates, since one may settle the order for the rows above it.
+fn order_in(take rows: csv.Reader) -> Settled? fails BadRow {
+  var column = List<Arrival>()
+  loop {
+    has_row = rows.next() catch e {
+      // What can't be read might have settled the dates above it, so they don't get the blame.
+      is_in_doubt = column.any(it => it.day_first != it.month_first)
+      if is_in_doubt and arrivals.settle(column) is none { fail unreadable(rows.row_number, e) }
+      false
+    }
+
+    if not has_row { return arrivals.settle(column) }
+    if word(rows, "kind") != "minimum" { column.push(arrival_in(rows)) }
+  }
+}
+
 fn unreadable(row: Int, error: csv.ParseError) -> BadRow {
   BadRow { row, reason: "{error.kind.message()}" }
 }
 
 // `named` has the seasons whose minimums the rows above have set.
-fn add_row(edit books: Books, edit named: Set<Season>, row: csv.Reader) {
+fn add_row(edit books: Books, edit named: Set<Season>, row: csv.Reader, settled: Settled?) {
   if row.row.all(cell => cell.is_blank()) { return }
 
   is_added = match word(row, "kind") {
     "stay" => {
-      (guest, span) = (name_in(row), span_in(row))
+      (guest, span) = (name_in(row), span_in(row, settled))
       (room, source, chose_room) = (room_in(row), source_in(row), chose_room_in(row))
       books.calendar.book(Stay { guest, room, span, source, chose_room })
     }
     "closed" => {
-      (reason, span) = (name_in(row), span_in(row))
+      (reason, span) = (name_in(row), span_in(row, settled))
       books.calendar.close(Closure { reason, room: room_in(row), span })
     }
-    "refused" => return add_refusal(edit books, name_in(row), span_in(row), row)
+    "refused" => return add_refusal(edit books, name_in(row), span_in(row, settled), row)
     "minimum" => return set_minimum(edit books.minimums, edit named, row)
     else => fail not_one_of("kind", ["stay", "closed", "refused", "minimum"])
   }
@@ -137,9 +154,10 @@ fn name_in(row: csv.Reader) -> Text {
   name
 }
 
-fn span_in(row: csv.Reader) -> Span {
-  arrival = time.Date.parse(word(row, "arrival"))
-    else fail BadCell { reason: "its arrival has to be a date such as {dates.year}-07-31" }
+fn arrival_in(row: csv.Reader) -> Arrival { Arrival.read(row.row_number, word(row, "arrival")) }
+
+fn span_in(row: csv.Reader, settled: Settled?) -> Span {
+  arrival = arrival_in(row).date(settled) catch doubt { fail BadCell { reason: doubt.reason() } }
   Span.starting(dates.day_of(arrival), word(row, "nights").to_int() else 0)
     else fail BadCell { reason: "it needs one or more whole nights, all in {dates.year}" }
 }

@@ -69,6 +69,10 @@ pub view DataDialog(on.close) {
       " sets a season's minimum stay, from 1 to "
       "{longest_minimum} nights. A season without one keeps the minimum on show."
     </p>
+    <p>
+      "Dates may be written as 2026-07-31, 7/31/2026 or 31.7.26. A file keeps to one order of day and "
+      "month, and is refused if its dates don't show which."
+    </p>
     <uploads.DropZone class="row" on.files={for file in value { open_file(file) }}>
       <button on.click={download()}><Icon name={icons.download}/>"Download CSV"</button>
       <uploads.FileButton
