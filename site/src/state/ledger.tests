@@ -115,8 +115,8 @@ test "no way of changing the books saves over work that this tab hasn't seen" {
     ["Gap in Fern on 25 Feb", "Make the swap"],
     ["Undo the last change"],
     ["Redo"],
-    ["Data", "Start over"],
-    ["Data", "Make up another year"],
+    ["Data", "Start over", "Replace"],
+    ["Data", "Make up another year", "Replace"],
   )
 
   saved = save_unheard(tab)

@@ -11,8 +11,39 @@ import ../state/focus
 import ../state/ledger
 import ../state/selection
 
+// Whether `incoming` may take the place of `outgoing`, and what to say if it does.
+data Question { outgoing: Books, incoming: Books, message: Text }
+
 pub view DataDialog(on.close) {
   var problem: Text? = none
+  var question: Question? = none
+
+  // Another tab or a toast's Undo can change the year, and the question was about the old one.
+  task withdraw_question {
+    restart on ledger.books
+
+    if @question is none { return }
+    @question = none
+    @problem = "Nothing was replaced, because the year changed while the question was open."
+  }
+
+  // Only the untouched first year goes without a question, since it can always be had again.
+  fn offer_year(incoming: Books, message: Str) {
+    @problem = none
+    if ledger.books == ledger.first_year() { return replace_year(incoming, message) }
+    @question = Question { outgoing: ledger.books, incoming, message }
+  }
+
+  fn offer_made_up(incoming: Books, message: Str) {
+    // A file that's still being read would otherwise slip in under this question.
+    open_file.stop()
+    offer_year(incoming, message)
+  }
+
+  fn accept() {
+    asked = copy (@question else return)
+    if asked.outgoing == ledger.books { replace_year(asked.incoming, asked.message) }
+  }
 
   fn replace_year(books: Books, message: Str) {
     selection.clear()
@@ -36,24 +67,23 @@ pub view DataDialog(on.close) {
       return
     }
 
-    replace_year(books, "The file is loaded.")
+    offer_year(books, "The file is loaded.")
   }
 
   <dialog.Dialog aria-label="Stays and inquiries" on.close={on.close()}>
     <h2>"Stays and inquiries"</h2>
     <p>
-      "This year has {ledger.books.calendar.stays.size.with_noun("stay", "stays")} and "
-      "{ledger.books.refused.size.with_noun("refused inquiry", "refused inquiries")}. "
+      "This year has {contents(ledger.books)}. "
       "Your changes are kept in this browser, and nothing is sent anywhere."
     </p>
     <div class="row">
       <button
-        on.click={replace_year(made_up.year(Random.below(1_000_000)), "Here's another year.")}
+        on.click={offer_made_up(made_up.year(Random.below(1_000_000)), "Here's another year.")}
       >
         <Icon name={icons.dices}/>
         "Make up another year"
       </button>
-      <button on.click={replace_year(ledger.first_year(), "The first year is back as it was.")}>
+      <button on.click={offer_made_up(ledger.first_year(), "The first year is back as it was.")}>
         <Icon name={icons.rotate_ccw}/>
         "Start over"
       </button>
@@ -87,6 +117,32 @@ pub view DataDialog(on.close) {
     if @problem is some(message) { <p class="alert danger" role="alert">{message}</p> }
     <footer><button on.click={on.close()}>"Close"</button></footer>
   </dialog.Dialog>
+  if @question is some(question) {
+    <AskToReplace outgoing={question.outgoing} on.replace={accept()} on.cancel={@question = none}/>
+  }
+}
+
+view AskToReplace(outgoing: Books, on.replace, on.cancel) {
+  <dialog.AlertDialog
+    aria-label="Replace this year?"
+    aria-describedby="at-stake"
+    on.close={on.cancel()}
+  >
+    <h2>"Replace this year?"</h2>
+    <p id="at-stake">
+      "Its {contents(outgoing)} would go. Undo can bring them back, but not after a reload."
+    </p>
+    <footer>
+      <button on.click={download()}><Icon name={icons.download}/>"Download it first"</button>
+      <button class="danger" on.click={on.replace()}>"Replace"</button>
+      <button autofocus on.click={on.cancel()}>"Cancel"</button>
+    </footer>
+  </dialog.AlertDialog>
+}
+
+fn contents(books: Books) -> Text {
+  stays = books.calendar.stays.size.with_noun("stay", "stays")
+  "{stays} and {books.refused.size.with_noun("refused inquiry", "refused inquiries")}"
 }
 
 // Excel needs the byte-order mark to show accented names.

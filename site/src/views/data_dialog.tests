@@ -1,5 +1,6 @@
+import json
 import test_tabs { BrowserTab, css, open_tab, role }
-import ../sample { drawn, open_sample, select }
+import ../sample { drawn, open_sample, sample_books, select }
 
 with test_tabs
 
@@ -19,6 +20,7 @@ test "a file replaces the year, and clears the filters and the selection" {
   tab.click("Data")
   rows = "stay,Ito,tern,2026-02-23,2,phone,yes\nstay,Ng,tern,2026-02-26,2,tour,yes\n"
   open_file(tab, (header + rows).bytes)
+  tab.click("Replace")
   expect not tab.is_visible(role(:dialog)) and tab.is_visible("Could they have stayed?")
   expect money(tab) == "€110" and drawn(tab, css(".gap[data-cause=source]")) == "Tern 2..3"
   tab.click("Undo")
@@ -35,6 +37,7 @@ test "a bad file changes nothing, and a good one can follow it" {
 
   // A year with nothing in it is all open for sale.
   open_file(tab, header.bytes)
+  tab.click("Replace")
   expect money(tab) == "€0" and tab.texts(css(".key b")) == ["3,285", "0", "0", "0", "3,285"]
 }
 
@@ -44,10 +47,12 @@ test "a downloaded year can be opened again" {
   tab.click("Download CSV")
   saved = tab.downloads()[0].body
   tab.click("Make up another year")
+  tab.click("Replace")
   expect money(tab) != "€525"
   tab.click("Data")
   tab.add_file("saved.csv", "text/csv", saved)
   tab.type(css("input[type=file]"), "saved.csv")
+  tab.click("Replace")
   expect money(tab) == "€525" and tab.texts(css(".row-link b")) == ["Weeks", "Brief", "Late"]
 }
 
@@ -58,6 +63,7 @@ test "starting over brings back the first year" {
   expect money(tab) != at_first
   tab.click("Data")
   tab.click("Start over")
+  tab.click("Replace")
   expect money(tab) == at_first
 }
 
@@ -67,7 +73,157 @@ test "a file that names no minimums keeps those that are being tried" {
   tab.click("Data")
   rows = "stay,Ito,tern,2026-01-03,2,phone,yes\nstay,Ng,tern,2026-01-08,2,tour,yes\n"
   open_file(tab, (header + rows).bytes)
+  tab.click("Replace")
 
   // The gap runs from Monday to Wednesday.
   expect tab.value("Winter minimum") == "5" and money(tab) == "€330"
+}
+
+// This strands 260 euros, on 14 and 15 July.
+fn my_file(ada: Str = "2026-07-10", ben: Str = "2026-07-16") -> Text {
+  "{header}stay,Ada,fern,{ada},4,phone,no\nstay,Ben,fern,{ben},4,phone,yes\n"
+}
+
+// Opens a file in a fresh browser, where the first year is on show.
+fn open_fresh(file: Str) -> BrowserTab {
+  tab = open_tab("/")
+  tab.click("Data")
+  open_file(tab, file.bytes)
+  tab
+}
+
+fn is_asking(tab: BrowserTab) -> Bool { tab.is_visible(css("[role=alertdialog]")) }
+
+fn asks_about(tab: BrowserTab, contents: Str) -> Bool {
+  tab.has_text(css("[role=alertdialog]"), "Its {contents} would go.")
+}
+
+fn minimums(tab: BrowserTab) -> Text {
+  ["Winter", "Spring", "Summer", "Autumn"].map(it => tab.value("{it} minimum")).join(" ")
+}
+
+// Asks for another year in one of the three ways.
+fn ask_by(tab: BrowserTab, way: Str) {
+  tab.click("Data")
+  if way == "file" { open_file(tab, header.bytes) } else { tab.click(way) }
+}
+
+test "my year outlasts Cancel and a reload, and Undo brings it back after Replace" {
+  tab = open_fresh(my_file())
+  expect not is_asking(tab) and money(tab) == "€260" and tab.is_visible("Ada")
+  ask_by(tab, "Make up another year")
+  expect asks_about(tab, "2 stays and 0 refused inquiries")
+  tab.click("Cancel")
+  expect not is_asking(tab)
+  tab.reload()
+  expect money(tab) == "€260"
+  ask_by(tab, "Start over")
+  tab.click("Replace")
+  expect money(tab) == "€28,720" and not is_asking(tab)
+  tab.click("Undo")
+  expect money(tab) == "€260"
+}
+
+test "every way of replacing the year asks, and Escape or Enter then changes nothing" {
+  (way, key) = each(("Make up another year", "enter"), ("Start over", "escape"), ("file", "escape"))
+  tab = open_sample()
+  saved = tab.stored(:local, "books")
+  tab.click("Garden double: €80")
+  select(tab, "Weeks")
+  ask_by(tab, way)
+  expect asks_about(tab, "9 stays and 3 refused inquiries") and tab.is_focused("Cancel")
+  tab.press(key)
+  expect not is_asking(tab) and tab.stored(:local, "books") == saved
+  tab.click("Close")
+  expect money(tab) == "€80" and tab.is_visible("Weeks wanted 7 nights")
+  expect tab.is_disabled("Undo the last change")
+}
+
+test "the first year goes without a question, even if it was changed and changed back" {
+  way = each("Make up another year", "Start over", "file")
+  tab = open_tab("/")
+  tab.type("Autumn minimum", "3 nights")
+  tab.type("Autumn minimum", "2 nights")
+  ask_by(tab, way)
+  expect not is_asking(tab) and not tab.is_visible(role(:dialog))
+  expect (money(tab) == "€28,720") == (way == "Start over")
+}
+
+test "downloading first leaves the question open, and the download is a whole backup" {
+  tab = open_fresh(my_file())
+  tab.type("Summer minimum", "2 nights")
+  expect money(tab) == "€0"
+  ask_by(tab, "Start over")
+  tab.click("Download it first")
+  saved = tab.downloads()[0].body
+  expect is_asking(tab)
+    and saved.utf8_lossy().lines()[3..] == [
+      "minimum,winter,,,2,,", "minimum,spring,,,3,,", "minimum,summer,,,2,,",
+      "minimum,autumn,,,2,,",
+    ]
+  tab.click("Replace")
+  expect minimums(tab) == "2 3 4 2"
+  tab.click("Data")
+  open_file(tab, saved)
+  expect not is_asking(tab) and minimums(tab) == "2 3 2 2" and money(tab) == "€0"
+}
+
+test "a file's minimums come and go with its stays, in one step of Undo" {
+  tab = open_tab("/")
+  tab.type("Spring minimum", "6 nights")
+  before = tab.stored(:local, "books")
+  tab.click("Data")
+  open_file(tab, "{my_file()}minimum,Winter,,,5,,\n".bytes)
+  expect asks_about(tab, "476 stays and 121 refused inquiries") and minimums(tab) == "2 6 4 2"
+  tab.click("Replace")
+  expect minimums(tab) == "5 6 4 2" and tab.texts(css(".stay")) == ["Ada", "Ben"]
+  tab.click("Undo the last change")
+  expect minimums(tab) == "2 6 4 2" and tab.stored(:local, "books") == before
+}
+
+test "a bad minimum gets its error, with no question and no change" {
+  tab = open_fresh(my_file())
+  saved = tab.stored(:local, "books")
+  tab.click("Data")
+  for (rows, row) in [
+    ("minimum,summer,,,8,,\n", 4),
+    ("minimum,summer,,,3,,\nminimum,summer,,,3,,\n", 5),
+  ] {
+    open_file(tab, (my_file() + rows).bytes)
+    expect tab.has_text(css("dialog .alert"), "Nothing was changed. In row {row}, ")
+    expect not is_asking(tab)
+      and minimums(tab) == "2 3 4 2"
+      and tab.stored(:local, "books") == saved
+  }
+}
+
+test "the question closes when another tab changes the year" {
+  first = open_fresh(my_file())
+  second = open_tab("/")
+  ask_by(first, "Start over")
+  expect is_asking(first)
+  second.type("Winter minimum", "3 nights")
+  expect not is_asking(first) and first.has_text(css("dialog .alert"), "Nothing was replaced")
+  for tab in [first, second] {
+    expect tab.texts(css(".stay")) == ["Ada", "Ben"] and minimums(tab) == "3 3 4 2"
+  }
+}
+
+test "the question stays closed if the other tab takes its change back, even while it's hidden" {
+  first = open_sample()
+  second = open_tab("/")
+  ask_by(first, "file")
+  first.hide()
+  second.type("Winter minimum", "3 nights")
+  second.click("Undo the last change")
+  first.show()
+  expect not is_asking(first) and money(first) == "€525"
+}
+
+test "a year that another tab has just saved isn't taken for the untouched first one" {
+  tab = open_tab("/")
+  theirs = json.encode(sample_books())
+  tab.store(:local, "books", theirs, is_heard: false)
+  ask_by(tab, "Make up another year")
+  expect tab.stored(:local, "books") == theirs and money(tab) == "€525"
 }
