@@ -93,16 +93,6 @@ pub view DataDialog(on.close) {
       "Download the year, change it in a spreadsheet, and open it here. Each row is a stay, a "
       "closure or a refused inquiry. List the stays in the order in which they were booked."
     </p>
-    <p>
-      "A row such as "
-      <code>"minimum,summer,,,4,,"</code>
-      " sets a season's minimum stay, from 1 to "
-      "{longest_minimum} nights. A season without one keeps the minimum on show."
-    </p>
-    <p>
-      "Dates may be written as 2026-07-31, 7/31/2026 or 31.7.26. A file keeps to one order of day and "
-      "month, and is refused if its dates don't show which."
-    </p>
     <uploads.DropZone class="row" on.files={for file in value { open_file(file) }}>
       <button on.click={download()}><Icon name={icons.download}/>"Download CSV"</button>
       <uploads.FileButton
@@ -115,6 +105,16 @@ pub view DataDialog(on.close) {
       </uploads.FileButton>
     </uploads.DropZone>
     if @problem is some(message) { <p class="alert danger" role="alert">{message}</p> }
+    <p>
+      "A row such as "
+      <code>"minimum,summer,,,4,,"</code>
+      " sets a season's minimum stay, from 1 to "
+      "{longest_minimum} nights. A season without one keeps the minimum on show."
+    </p>
+    <p>
+      "Dates may be written as 2026-07-31, 7/31/2026 or 31.7.26. A file keeps to one order of day and "
+      "month, and is refused if its dates don't show which."
+    </p>
     <footer><button on.click={on.close()}>"Close"</button></footer>
   </dialog.Dialog>
   if @question is some(question) {

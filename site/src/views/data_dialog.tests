@@ -227,3 +227,69 @@ test "a year that another tab has just saved isn't taken for the untouched first
   ask_by(tab, "Make up another year")
   expect tab.stored(:local, "books") == theirs and money(tab) == "€525"
 }
+
+test "the question closes when a toast's Undo changes the year" {
+  tab = open_sample()
+  tab.type("Winter minimum", "3 nights")
+  ask_by(tab, "Start over")
+  expect is_asking(tab)
+  tab.click("Undo")
+  expect not is_asking(tab) and money(tab) == "€525"
+}
+
+test "a file that was canceled can be chosen again" {
+  tab = open_sample()
+  tab.click("Data")
+  tab.add_file("mine.csv", "text/csv", my_file().bytes)
+  for answer in ["Cancel", "Replace"] {
+    tab.type(css("input[type=file]"), "mine.csv")
+    tab.click(answer)
+  }
+
+  expect money(tab) == "€260"
+}
+
+test "a spreadsheet's dates open just the same, and are downloaded in the standard form" {
+  (ada, ben) = each(
+    ("7/10/2026", "7/16/2026"),
+    ("10/07/26", "16/07/26"),
+    ("10.7.2026", "16.7.2026"),
+    ("2026-07-10", "16-07-2026"),
+  )
+
+  tab = open_fresh(my_file(ada: ada, ben: ben))
+  expect money(tab) == "€260"
+  tab.click("Data")
+  tab.click("Download CSV")
+  expect tab.downloads()[0].body.utf8_lossy().lines()[1..3] == my_file().lines()[1..]
+}
+
+test "a date that could be either is refused, unless it's the same both ways" {
+  tab = open_fresh(my_file(ada: "7/10/2026"))
+  expect money(tab) == "€28,720"
+    and tab.texts(css("dialog .alert")) == [
+      "Nothing was changed. In row 2, its arrival could be 10 July or 7 October, so write it in the form 2026-07-31.",
+    ]
+
+  open_file(tab, my_file(ada: "7/7/2026").bytes)
+  expect money(tab) == "€0"
+  tab.click("Data")
+  tab.click("Download CSV")
+  expect tab.downloads()[0].body.contains("Ada,fern,2026-07-07,")
+}
+
+test "a date that isn't real is refused at its row, where a phone shows the error" {
+  tab = open_sample()
+  tab.resize(360, 740)
+  tab.click("Data")
+  for (ada, ben, row) in [
+    ("7/16/2026", "20/7/2026", 3),
+    ("31/6/2026", "2026-07-25", 2),
+    ("7/16/25", "2026-07-25", 2),
+  ] {
+    open_file(tab, my_file(ada: ada, ben: ben).bytes)
+    expect tab.has_text(css("dialog .alert"), "In row {row}, its arrival")
+    error = tab.bounding_box(css("dialog .alert"))
+    expect error.y + error.height < 700.0 and not is_asking(tab) and money(tab) == "€525"
+  }
+}
