@@ -4,10 +4,11 @@ import widgets/tooltips
 import ./rules/books { Books }
 import ./rules/calendar { keeps_guests, makes_moves }
 import ./state/ledger
+import ./state/replacement
 import ./state/selection
 import ./views/about { About }
 import ./views/charts { Charts, Picks }
-import ./views/data_dialog { DataDialog }
+import ./views/data_dialog { AskToReplace, DataDialog }
 import ./views/details { Details }
 import ./views/headline { Headline }
 import ./views/lists { Lists }
@@ -27,6 +28,17 @@ claim before ledger.save_change(next, _) {
 // The only other ways to change the books are Undo, Redo and putting in another year.
 claim never uses ledger.replace_books except [ledger.save_change, DataDialog]
 claim never uses Storage.set except [ledger.replace_books, ledger.undo, ledger.redo]
+
+// Any year but the untouched first one is replaced only on a yes to a question about that very
+// year.
+claim before replacement.replace_year(next, _) {
+  ledger.books == ledger.first_year() or any replacement.take_question() returned some(asked) {
+    asked.outgoing == ledger.books and asked.incoming == next
+  }
+}
+
+claim never uses ledger.replace_books except [ledger.save_change, replacement.replace_year]
+claim never uses replacement.take_question except [AskToReplace]
 
 // Nothing is saved without first looking for another tab's work.
 claim before Storage.set { ledger.is_up_to_date() returned true }

@@ -7,50 +7,21 @@ import ../rules/books { Books }
 import ../rules/house { longest_minimum }
 import ../rules/made_up
 import ../rules/sheet
-import ../state/focus
 import ../state/ledger
-import ../state/selection
-
-// Whether `incoming` may take the place of `outgoing`, and what to say if it does.
-data Question { outgoing: Books, incoming: Books, message: Text }
+import ../state/replacement
 
 pub view DataDialog(on.close) {
   var problem: Text? = none
-  var question: Question? = none
 
-  // Another tab or a toast's Undo can change the year, and the question was about the old one.
-  task withdraw_question {
-    restart on ledger.books
-
-    if @question is none { return }
-    @question = none
-    @problem = "Nothing was replaced, because the year changed while the question was open."
-  }
-
-  // Only the untouched first year goes without a question, since it can always be had again.
-  fn offer_year(incoming: Books, message: Str) {
+  fn offer_year(books: Books, message: Str) {
     @problem = none
-    if ledger.books == ledger.first_year() { return replace_year(incoming, message) }
-    @question = Question { outgoing: ledger.books, incoming, message }
+    if replacement.offer(books, message) { on.close() }
   }
 
-  fn offer_made_up(incoming: Books, message: Str) {
+  fn offer_made_up(books: Books, message: Str) {
     // A file that's still being read would otherwise slip in under this question.
     open_file.stop()
-    offer_year(incoming, message)
-  }
-
-  fn accept() {
-    asked = copy (@question else return)
-    if asked.outgoing == ledger.books { replace_year(asked.incoming, asked.message) }
-  }
-
-  fn replace_year(books: Books, message: Str) {
-    selection.clear()
-    ledger.replace_books(books, message)
-    focus.clear_filter()
-    focus.show_worst_month()
-    on.close()
+    offer_year(books, message)
   }
 
   action open_file(file: File) {
@@ -117,16 +88,21 @@ pub view DataDialog(on.close) {
     </p>
     <footer><button on.click={on.close()}>"Close"</button></footer>
   </dialog.Dialog>
-  if @question is some(question) {
-    <AskToReplace outgoing={question.outgoing} on.replace={accept()} on.cancel={@question = none}/>
+  if replacement.question is some(question) {
+    <AskToReplace outgoing={question.outgoing} on.replace={on.close()}/>
   }
 }
 
-view AskToReplace(outgoing: Books, on.replace, on.cancel) {
+pub view AskToReplace(outgoing: Books, on.replace) {
+  fn agree() {
+    replacement.accept()
+    on.replace()
+  }
+
   <dialog.AlertDialog
     aria-label="Replace this year?"
     aria-describedby="at-stake"
-    on.close={on.cancel()}
+    on.close={replacement.cancel()}
   >
     <h2>"Replace this year?"</h2>
     <p id="at-stake">
@@ -134,8 +110,8 @@ view AskToReplace(outgoing: Books, on.replace, on.cancel) {
     </p>
     <footer>
       <button on.click={download()}><Icon name={icons.download}/>"Download it first"</button>
-      <button class="danger" on.click={on.replace()}>"Replace"</button>
-      <button autofocus on.click={on.cancel()}>"Cancel"</button>
+      <button class="danger" on.click={agree()}>"Replace"</button>
+      <button autofocus on.click={replacement.cancel()}>"Cancel"</button>
     </footer>
   </dialog.AlertDialog>
 }

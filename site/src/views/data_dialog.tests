@@ -203,7 +203,8 @@ test "the question closes when another tab changes the year" {
   ask_by(first, "Start over")
   expect is_asking(first)
   second.type("Winter minimum", "3 nights")
-  expect not is_asking(first) and first.has_text(css("dialog .alert"), "Nothing was replaced")
+  expect not is_asking(first)
+    and first.is_visible("The year has just changed, so nothing was replaced.")
   for tab in [first, second] {
     expect tab.texts(css(".stay")) == ["Ada", "Ben"] and minimums(tab) == "3 3 4 2"
   }

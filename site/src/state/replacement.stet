@@ -1,0 +1,49 @@
+// Puts another year in place of the one on show, and asks first if that would lose anything.
+import widgets/toasts
+import ../rules/books { Books }
+import ./focus
+import ./ledger
+import ./selection
+
+// Whether `incoming` may take the place of `outgoing`, and what to say if it does.
+pub data Question { outgoing: Books, incoming: Books, message: Text }
+
+pub var question: Question? = none
+
+// Another tab or a toast's Undo can change the year, and the question was about the old one.
+task withdraw_question {
+  restart on ledger.books
+
+  if @question is none { return }
+  cancel()
+  toasts.show("The year has just changed, so nothing was replaced.", kind: :warning)
+}
+
+// Returns false if it has to ask. The untouched first year can always be had again, so it just
+// goes.
+pub fn offer(incoming: Books, message: Str) -> Bool {
+  if ledger.books != ledger.first_year() {
+    @question = Question { outgoing: ledger.books, incoming, message }
+    return false
+  }
+
+  replace_year(incoming, message)
+  true
+}
+
+pub fn accept() {
+  asked = take_question() else return
+  if asked.outgoing == ledger.books { replace_year(asked.incoming, asked.message) }
+}
+
+// Closes the question for a yes. The claim in app.stet about replacing a year is made of this call.
+fn take_question() -> Question? { @question.take() }
+
+pub fn cancel() { @question = none }
+
+fn replace_year(books: Books, message: Str) {
+  selection.clear()
+  ledger.replace_books(books, message)
+  focus.clear_filter()
+  focus.show_worst_month()
+}
