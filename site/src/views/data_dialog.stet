@@ -86,11 +86,12 @@ pub view DataDialog(on.close) {
       "Dates may be written as 2026-07-31, 7/31/2026 or 31.7.26. A file keeps to one order of day and "
       "month, and is refused if its dates don't show which."
     </p>
+    // This is inside the dialog so that the focus goes back to the page when both close at once.
+    if replacement.question is some(question) {
+      <AskToReplace outgoing={question.outgoing} on.replace={on.close()}/>
+    }
     <footer><button on.click={on.close()}>"Close"</button></footer>
   </dialog.Dialog>
-  if replacement.question is some(question) {
-    <AskToReplace outgoing={question.outgoing} on.replace={on.close()}/>
-  }
 }
 
 pub view AskToReplace(outgoing: Books, on.replace) {
@@ -100,6 +101,7 @@ pub view AskToReplace(outgoing: Books, on.replace) {
   }
 
   <dialog.AlertDialog
+    class="question"
     aria-label="Replace this year?"
     aria-describedby="at-stake"
     on.close={replacement.cancel()}

@@ -294,3 +294,23 @@ test "a date that isn't real is refused at its row, where a phone shows the erro
     expect error.y + error.height < 700.0 and not is_asking(tab) and money(tab) == "€525"
   }
 }
+
+test "the focus goes back to where the question or the dialog was opened from" {
+  tab = open_sample()
+  ask_by(tab, "Start over")
+  tab.click("Cancel")
+  expect tab.is_focused("Start over")
+  tab.click("Start over")
+  tab.click("Replace")
+  expect tab.is_focused("Data")
+}
+
+test "a double click, or a click outside the question, doesn't answer it" {
+  tab = open_sample()
+  tab.click("Data")
+  tab.double_click("Start over")
+  tab.point_at(css("[role=alertdialog]"), -200.0, 10.0)
+  tab.pointer_down()
+  tab.pointer_up()
+  expect is_asking(tab) and money(tab) == "€525"
+}

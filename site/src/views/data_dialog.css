@@ -1,0 +1,2 @@
+/* It's centered on the screen, and not spaced like the rest of the dialog that it's in. */
+.question { margin: auto; }
