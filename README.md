@@ -9,7 +9,8 @@ could have been taken by shifting other guests among equivalent rooms.
   You can keep a shuffle, and undo it.
 - **Stays** lists and searches every stay and closure, and takes the calendar to the one you pick.
 - **Try another minimum stay** for any season, on the same bookings.
-- **Data** makes up another year, or downloads this one as CSV for you to change and open again.
+- **Data** makes up another year, or downloads this one and its minimums as CSV for you to change and
+  open again. It asks before it replaces your year.
 
 It has no server, and keeps your changes in the browser. It's written in Stet, whose pages are
 experimental, and it has only been tried in Chromium.
@@ -52,8 +53,8 @@ The brief leaves these open, so they're the owner's decisions or this page's own
   - If the year changes while the question is open, in another tab or by Undo, the question closes
     and nothing is replaced.
 - **A CSV file** has to use this house's rooms and year. It's taken whole or not at all, and a bad one
-  gets an error that names a row, and no question. A downloaded year opens with the same stays,
-  closures, inquiries and minimums, whatever was on show before.
+  gets its error, and no question. A downloaded year opens with the same stays, closures, inquiries
+  and minimums, whatever was on show before.
 - **A file may have 1,000 refused inquiries.** With a made-up year's stays, that many load in about a
   second. In an artificially packed year they stall the page for 15 to 40 seconds, at each load and
   each change, and that wait is accepted.
@@ -69,7 +70,8 @@ The brief leaves these open, so they're the owner's decisions or this page's own
   - One order holds for the whole file. The first date that's real in only one order settles it, for
     the rows above it too, and a date that isn't real in that order refuses the file.
   - If nothing settles it, the first date that would differ between the two orders refuses the file,
-    and the error gives both readings.
+    and the error gives both readings. But if a row below it isn't well-formed CSV, that row is named,
+    since it might have settled the order.
   - Dates in the form 2026-07-31 may be mixed in, and settle nothing. Downloads use that form.
 - **Saving.** A change that would erase another tab's unseen work does nothing, and says so. If
   the saved year can't be read, the page says so and shows the first one. The next change replaces
@@ -100,6 +102,13 @@ The brief leaves these open, so they're the owner's decisions or this page's own
 - A source is blamed only for a gap of one night whose next night is taken, and only for an agency's
   or a tour operator's booking in that room.
 - Nothing is saved unless the check for another tab's work has passed. That check is only tested.
+- The Data dialog replaces any year but the untouched first one only on an answer from the question,
+  and only if that question was about the very year on show. That "Replace" is the one button that
+  gives this answer is only tested.
+- If a file's dates are all real in one order of day and month, none is taken for any other date, and
+  one is refused only if they're all real in the other order too and it would differ. The first date
+  that's real in only one order settles it. Reading a cell's numbers, and gathering the file's dates
+  for this rule, are only tested.
 
 **Checked on every call.** The searches aren't proved. Each shuffle that they find goes through a check
 before it's shown, and it's that check that's proved. When they find none, nothing checks that.
@@ -130,7 +139,11 @@ one can still lose its change.
 - Each night's season, weekday, minimum and price, against its date.
 - Which nights and inquiries the filters pick, a chart's sums while its own bars are picked, and
   that whatever is selected is in rooms that the calendar draws.
-- The made-up years, reading and writing CSV, that a change does get saved, and undo.
+- Reading and writing CSV: that a file is taken whole or not at all, and that a download opens as the
+  same year with the same minimums. Dates are tried on every day of the year in each form, and
+  compared with a slow model on 3,000 small files.
+- That the question closes when the year changes, and what it says.
+- The made-up years, that a change does get saved, and undo.
 - Everything that's drawn. Page tests read the figures, lists, blocks and arrows back from
   fortnights that were worked out by hand.
 
@@ -138,7 +151,8 @@ one can still lose its change.
 
 In site/src, rules/ has the plain functions and their claims, state/ has the vars, and views/ draws
 them. Start with rules/calendar.stet, rules/nights.stet and rules/search.stet. The claims about what
-the page may save are in app.stet, and the slow models are in rules/search.tests and rules/survey.tests.
+the page may save are in app.stet, and the slow models are in rules/search.tests, rules/survey.tests
+and rules/arrivals.tests.
 
 It uses Stet's look, data table, tabs, dialog, toasts, tooltips, uploads, icons and undo. It leaves
 extra/zoomable, since the calendar scrolls one way under fixed room names and its text shouldn't
