@@ -8,6 +8,8 @@ could have been taken by shifting other guests among equivalent rooms.
 - **Select a refused inquiry or a gap** to see the moves drawn on the calendar, before and after.
   You can keep a shuffle, and undo it.
 - **Stays** lists and searches every stay and closure, and takes the calendar to the one you pick.
+- **Plan** finds the best bookings and moves for a whole period at once. You can download the plan,
+  or keep it as one step of Undo.
 - **Try another minimum stay** for any season, on the same bookings.
 - **Data** makes up another year, or downloads this one and its minimums as CSV for you to change and
   open again. It asks before it replaces your year.
@@ -42,6 +44,20 @@ The brief leaves these open, so they're the owner's decisions or this page's own
 - **Shuffles use hindsight.** They keep every stay of the year, even one booked after the inquiry,
   so a later booking can make an inquiry "Full". Each inquiry and each gap is judged alone, so
   keeping one shuffle can rule out another.
+- **A plan** books refused inquiries and moves guests, among any number of equivalent rooms. It only
+  touches those who arrive from "From" to "To", both included. An inquiry is booked whole, in its type
+  of room, and only if it meets its minimum and hasn't been unticked.
+  - The best plan wins the most at list prices, then leaves the least money stranded in the whole
+    year, then moves the fewest guests. Without "Also close gaps", the last two change places. The
+    same year and choices always give the same plan, whatever the filters.
+  - Its steps are listed, numbered and downloaded in order of arrival. On one day the moves come
+    before the bookings.
+  - Keeping it makes its inquiries the latest bookings, in order of arrival and then in their old
+    order. They keep their sources, and haven't chosen their rooms.
+  - Any change to the year, the minimums or the choices withdraws it, and changing them back doesn't
+    bring it back. Ticking or unticking an inquiry finds the new plan at once.
+  - The choices aren't saved, and are no step of Undo. Replacing the year resets them.
+  - A period that's too crowded to search gets the advice to try a shorter one, and no lesser plan.
 - **Filters.** The money follows every pick. The calendar hides other room types and dims the rest,
   and its counts follow season, weekday and room type. Inquiries follow room type and season of
   arrival. A gap is listed, at its whole worth, if any of its nights is in view. The list of stays
