@@ -16,6 +16,11 @@ pub fn YearPlan.takes(self, position: Int) -> Bool {
   @bookings.any(booking => booking.position == position)
 }
 
+// The list price of the inquiries that it books, in euros.
+pub fn YearPlan.won(self, books: Books) -> Int {
+  @bookings.sum(booking => books.refused[booking.position].worth())
+}
+
 // Whether a stay is all that was asked for, and long enough.
 spec fn grants(books: Books, booking: Booking, stay: Stay) -> Bool {
   books.refused.get(booking.position) is some(Inquiry { guest, room_type, span, source })

@@ -1,0 +1,42 @@
+// What a plan may touch, and what makes one plan better than another.
+import ./dates { Span }
+import ./inquiries { Inquiry }
+
+// `period` has the days on which those who may be moved or booked arrive. An inquiry is left out by
+// what it says and not by its position, which shifts whenever another is booked.
+pub data Choices {
+  period: Span = Span { first: 0, end: dates.nights_in_year },
+  closes_gaps: Bool = true,
+  left_out: List<Inquiry> = [],
+}
+
+// `won` and `stranded` are in euros.
+pub data Score { won: Int = 0, stranded: Int = 0, moves: Int = 0 }
+
+// Of inquiries that are alike in every way, only as many are left out as were unticked.
+pub fn is_left_out(left_out: [Inquiry], refused: [Inquiry], position: Size) -> Bool {
+  require position < refused.size
+
+  inquiry = refused[position]
+  left_out.has(inquiry)
+    and refused[..position].count(it => it == inquiry) < left_out.count(it => it == inquiry)
+}
+
+pub fn Score.plus(self, other: Score) -> Score {
+  Score { won: @won + other.won, stranded: @stranded + other.stranded, moves: @moves + other.moves }
+}
+
+pub fn Score.beats(self, other: Score, closes_gaps: Bool) -> Bool {
+  claim result == if closes_gaps {
+    (other.won, @stranded, @moves) < (@won, other.stranded, other.moves)
+  } else {
+    (other.won, @moves, @stranded) < (@won, other.moves, other.stranded)
+  }
+
+  if @won != other.won { return @won > other.won }
+  if @moves == other.moves or (closes_gaps and @stranded != other.stranded) {
+    @stranded < other.stranded
+  } else {
+    @moves < other.moves
+  }
+}

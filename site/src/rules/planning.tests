@@ -1,0 +1,75 @@
+import ./calendar { Calendar }
+import ./dates { Span }
+import ./house { Minimums }
+import ./inquiries { Inquiry }
+import ./made_up
+import ./plans { asks }
+import ./sketch { picture, sketch }
+import ./survey { Survey }
+
+// Returns the money won, the money left stranded as the headline counts it, and the moves.
+pub fn figures(books: Books, choices: Choices) -> (Int, Int, Int) {
+  plan = best_plan(books, choices) else panic("it isn't too crowded")
+  after = plan.applied_to(books) else panic("it keeps the rules")
+  losses = Survey.of(after.calendar, after.minimums).losses()
+  (plan.won(books), losses.sum(loss => loss.euros()), plan.moves.size)
+}
+
+// The ticket's 1,000 inquiries for an empty house.
+pub fn crowded_summer() -> Books {
+  refused = List.filled_by(1000, n => {
+    span = Span.starting(151 + n % 50, 4 + n / 50) else panic("it's in the year")
+    Inquiry { guest: "Guest {n}", room_type: :garden, span, source: :phone }
+  })
+
+  Books { calendar: Calendar(), refused }
+}
+
+test "the first year's plans have the ticket's figures" {
+  books = made_up.year(10)
+  july = Span { first: 181, end: 212 }
+  expect figures(books, Choices {}) == (7445, 15245, 115)
+  expect figures(books, Choices { closes_gaps: false }) == (7445, 27935, 22)
+  expect figures(books, Choices { period: july, closes_gaps: false }) == (1190, 27925, 5)
+  expect figures(books, Choices { period: july }) == (1190, 27070, 8)
+}
+
+test "a made-up year is far from too crowded, and its plan leaves nothing for a second one" {
+  set_time_limit(120s)
+  minimums = each(Minimums {}, Minimums { winter: 1, spring: 7, summer: 1, autumn: 7 })
+  books = Books { ..made_up.year(each(1..=12)), minimums }
+  plan = best_plan(books, Choices {}, limit: most_attempts / 20) else panic("it's too crowded")
+  after = plan.applied_to(books) else panic("it keeps the rules")
+  expect not plan.is_empty() and best_plan(after, Choices {}) == YearPlan {}
+}
+
+test "an empty year's plan changes nothing" {
+  expect best_plan(Books { calendar: Calendar(), refused: [] }, Choices {}) == YearPlan {}
+}
+
+test "leaving out one of two inquiries that are alike leaves the other in" {
+  twin = asks("n", 0, 2)
+  books = Books { calendar: sketch(["..", ".."]), refused: [twin, twin] }
+  unticked = each(0..=2)
+  plan = best_plan(books, Choices { left_out: List.filled(unticked, twin) })
+  expect plan?.bookings.size == 2 - unticked
+}
+
+test "a search that reaches its limit gives no plan at all" {
+  books = made_up.year(10)
+  whole = best_plan(books, Choices {})
+  answers = List.filled_by(12, i => best_plan(books, Choices {}, limit: 2.pow(i + 5)))
+  expect answers[0] is none and answers[11] is not none
+  expect answers.all(it => it is none or it == whole)
+}
+
+test "five days are never too crowded, even with 1,000 inquiries of every length" {
+  set_time_limit(120s)
+  refused = List.filled_by(1000, n => {
+    span = Span.starting(100 + n % 5, 1 + n / 5) else panic("it's in the year")
+    Inquiry { guest: "{n}", room_type: :garden, span, source: :phone }
+  })
+
+  books = Books { calendar: Calendar(), refused, minimums: Minimums { spring: 1 } }
+  expect best_plan(books, Choices { period: Span { first: 100, end: 105 } }) is not none
+}
