@@ -183,7 +183,10 @@ fn extend(
     var left_on = attempt.left_on
     for edit day in left_on { day = max(day, horizon.long_ago) }
 
-    if party is :inquiry(_) { offer(edit best, Attempt { ..attempt, left_on }, closes_gaps) }
+    if party is :inquiry(_) {
+      offer(edit best, Attempt { ..attempt, left_on }, closes_gaps)
+    }
+
     for opening in openings {
       idle = span.first - left_on[opening.index]
       if idle < 0 { continue }
