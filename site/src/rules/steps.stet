@@ -1,0 +1,61 @@
+// A plan as it's listed, drawn and downloaded.
+import csv
+import ./books { Books, Refusal }
+import ./calendar { Move }
+import ./dates { Span }
+import ./house { Room }
+import ./plans { Booking, YearPlan }
+
+pub type Action = move(stay: Size, from: Room) | book(position: Size)
+
+pub data Step { action: Action, guest: Text, span: Span, to: Room }
+
+fn step_for_move(books: Books, move: Move) -> Step {
+  stay = books.calendar.stays[move.stay]
+  Step { action: :move(move.stay, stay.room), guest: stay.guest, span: stay.span, to: move.to }
+}
+
+fn step_for_booking(books: Books, booking: Booking) -> Step {
+  inquiry = books.refused[booking.position]
+  Step {
+    action: :book(booking.position),
+    guest: inquiry.guest,
+    span: inquiry.span,
+    to: booking.room,
+  }
+}
+
+// Returns the steps in order of arrival. On one day the moves come first, since they make the
+// space.
+pub fn steps_of(plan: YearPlan, books: Books) -> List<Step> {
+  claim is_permutation(
+    result,
+    plan.moves.map(it => step_for_move(books, it))
+      + plan.bookings.map(it => step_for_booking(books, it)),
+  )
+  claim every i in 1..result.size { result[i - 1].span.first <= result[i].span.first }
+
+  moves = plan.moves.map(it => step_for_move(books, it))
+  bookings = plan.bookings.map(it => step_for_booking(books, it))
+  (moves + bookings).sorted_by(step => step.span.first)
+}
+
+// Returns the inquiries that arrive in the period and would fit alone, but aren't in the plan.
+pub fn passed_over(plan: YearPlan, period: Span, refusals: [Refusal]) -> List<Refusal> {
+  refusals
+    .filter(it => period.has(it.inquiry.span.first) and it.verdict is :fits(_))
+    .filter(it => not plan.takes(it.position))
+    .sorted_by(it => it.inquiry.span.first)
+}
+
+pub fn write(steps: [Step]) -> Text {
+  var out = csv.Writer.for_people(',')
+  out.write_row(["action", "name", "arrival", "nights", "from", "to"])
+  for step in steps {
+    (action, from) = if step.action is :move(_, room) { ("move", room.name) } else { ("book", "") }
+    arrival = "{dates.date_of(step.span.first)}"
+    out.write_row([action, step.guest, arrival, "{step.span.size()}", from, step.to.name])
+  }
+
+  out.take_text()
+}

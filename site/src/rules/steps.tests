@@ -1,0 +1,39 @@
+import ./plans { asks }
+import ./sketch { sketch }
+
+test "the download has each step in order of arrival, with a day's moves before its bookings" {
+  books = Books {
+    calendar: sketch(["..bb.aa", "......."]),
+    refused: [asks("Ng, Jo", 2, 5), asks("=Di", 0, 2)],
+  }
+
+  plan = YearPlan {
+    moves: [Move { stay: 0, to: :clover }, Move { stay: 1, to: :clover }],
+    bookings: [Booking { position: 1, room: :clover }, Booking { position: 0, room: :fern }],
+  }
+
+  expect csv.rows(write(steps_of(plan, books)), ',').map(cells => cells.join("|")) == [
+    "action|name|arrival|nights|from|to",
+    "book|'=Di|2026-01-11|2||clover",
+    "move|b|2026-01-13|2|fern|clover",
+    "book|Ng, Jo|2026-01-13|3||fern",
+    "move|a|2026-01-16|2|fern|clover",
+  ]
+}
+
+test "only an inquiry that arrives in the period and fits alone is passed over" {
+  refused = [
+    asks("last day", 3, 5),
+    asks("booked", 1, 4),
+    asks("first day", 1, 3),
+    asks("early", 0, 2),
+    asks("late", 4, 6),
+    asks("short", 2, 3),
+    asks("full", 3, 7),
+  ]
+
+  books = Books { calendar: sketch(["......A"]), refused }
+  plan = YearPlan { bookings: [Booking { position: 1, room: :fern }] }
+  found = passed_over(plan, Span { first: 11, end: 14 }, books.refusals())
+  expect found.map(it => it.inquiry.guest) == ["first day", "last day"]
+}
