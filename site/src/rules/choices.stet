@@ -1,5 +1,6 @@
 // What a plan may touch, and what makes one plan better than another.
-import ./dates { Span }
+import time
+import ./dates { Span, day_of }
 import ./inquiries { Inquiry }
 
 // `period` has the days on which those who may be moved or booked arrive. An inquiry is left out by
@@ -12,6 +13,23 @@ pub data Choices {
 
 // `won` and `stranded` are in euros.
 pub data Score { won: Int = 0, stranded: Int = 0, moves: Int = 0 }
+
+pub type BadPeriod = missing | outside_year | backward
+
+// Both days are included.
+pub fn period_between(from: time.Date?, to: time.Date?) -> Span fails BadPeriod {
+  claim if succeeds {
+    from is some(first)
+      and to is some(last)
+      and every day: Int { result.has(day) == (day_of(first) <= day <= day_of(last)) }
+  }
+
+  first = day_of(from else fail BadPeriod.missing)
+  last = day_of(to else fail BadPeriod.missing)
+  if not [first, last].all(day => 0 <= day < dates.nights_in_year) { fail BadPeriod.outside_year }
+  if first > last { fail BadPeriod.backward }
+  Span { first, end: last + 1 }
+}
 
 // Of inquiries that are alike in every way, only as many are left out as were unticked.
 pub fn is_left_out(left_out: [Inquiry], refused: [Inquiry], position: Size) -> Bool {
@@ -27,11 +45,12 @@ pub fn Score.plus(self, other: Score) -> Score {
 }
 
 pub fn Score.beats(self, other: Score, closes_gaps: Bool) -> Bool {
-  claim result == if closes_gaps {
-    (other.won, @stranded, @moves) < (@won, other.stranded, other.moves)
-  } else {
-    (other.won, @moves, @stranded) < (@won, other.moves, other.stranded)
-  }
+  claim result
+    == if closes_gaps {
+      (other.won, @stranded, @moves) < (@won, other.stranded, other.moves)
+    } else {
+      (other.won, @moves, @stranded) < (@won, other.moves, other.stranded)
+    }
 
   if @won != other.won { return @won > other.won }
   if @moves == other.moves or (closes_gaps and @stranded != other.stranded) {

@@ -1,16 +1,17 @@
-// The panel beside the calendar, which lists the refused inquiries, the gaps or the stays.
+// The panel beside the calendar, which lists the refused inquiries, the gaps, the stays or a plan.
 import widgets/tabs
 import ../state/focus
 import ./gap_list { GapList }
+import ./plan_tab { PlanTab }
 import ./refusal_list { RefusalList }
 import ./stay_list { StayList }
 
-type Listing = refusals | gaps | stays
+type Listing = refusals | gaps | stays | plan
 
 pub view Lists() {
   var listing = Listing.refusals
 
-  <section class="panel lists" aria-label="Refused inquiries, gaps and stays">
+  <section class="panel lists" aria-label="Refused inquiries, gaps, stays and plan">
     <tabs.Tabs
       id="lists"
       aria-label="Lists"
@@ -23,6 +24,7 @@ pub view Lists() {
           :refusals => "Refused inquiries ({focus.refusals.size})"
           :gaps => "Gaps ({focus.gaps.size})"
           :stays => "Stays"
+          :plan => "Plan"
         }
       }
     </tabs.Tabs>
@@ -37,6 +39,7 @@ pub view Lists() {
           <GapList/>
         }
         :stays => <StayList/>
+        :plan => <PlanTab/>
       }
     </tabs.Panel>
   </section>

@@ -9,6 +9,7 @@ test "the keyboard can find out how a stay was booked" {
   tab = open_sample()
   tab.click("Sea view: €125")
   tab.press_in("Refused inquiries (1)", "end")
+  tab.press("left")
   for _ in 0..20 {
     if not tab.is_focused(css(".row-link", showing: "X")) { tab.press("tab") }
   }
@@ -24,6 +25,7 @@ test "whatever a tooltip says is within the keyboard's reach" {
   // A tooltip also opens on the focus. The calendar's blocks don't take that, but they have lists.
   expect tab.count(css("[data-tip]:not(button, select, .gap, .stay, .closure)")) == 0
   tab.press_in("Refused inquiries (0)", "end")
+  tab.press("left")
   var blocks = 0
   for i in 1..=tab.count(css(".rows > *")) {
     block = css(".rows > :nth-child({i}):is(.stay, .closure)")

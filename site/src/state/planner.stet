@@ -1,0 +1,76 @@
+// The choices for a plan, and the plan that was found for them. None of this is saved.
+import time
+import worker
+import ../rules/books { Books }
+import ../rules/choices { BadPeriod, Choices, period_between }
+import ../rules/dates { date_of, nights_in_year }
+import ../rules/planning { best_plan }
+import ../rules/plans { YearPlan }
+import ../rules/steps { Step, steps_of }
+import ./ledger
+
+pub data Form {
+  from: time.Date? = date_of(0),
+  to: time.Date? = date_of(nights_in_year - 1),
+  closes_gaps: Bool = true,
+}
+
+pub type Progress = unasked | searching | found(YearPlan) | too_crowded | withdrawn
+
+// All that a plan depends on.
+data Question { books: Books, choices: Choices }
+
+pub var form = Form {}
+var asked: Question? = none
+var reached = Progress.unasked
+
+pub live bad_period: BadPeriod? = problem_with(@form)
+live question: Question? = question_for(ledger.books, @form)
+
+// An answer to any other question is never shown, even for the moment before it's forgotten.
+pub live progress: Progress = if @asked is none or @asked == @question {
+  @reached
+} else {
+  :withdrawn
+}
+
+pub live plan: YearPlan? = if @progress is :found(plan) { plan } else { none }
+pub live steps: List<Step> = @plan.map(plan => steps_of(plan, ledger.books)) else []
+
+// Without this, undoing a change would bring the plan back.
+task withdraw {
+  restart on @question
+
+  if @asked is none or @asked == @question { return }
+  find.stop()
+  @asked = none
+  @reached = :withdrawn
+}
+
+pub action find() {
+  restart if running
+
+  Question { books, choices } = copy (@question else return)
+  @asked = @question
+  @reached = :searching
+
+  // If a worker can't be had, the page waits for the search.
+  answer = (await worker.run(() => answer_for(books, choices))) else answer_for(books, choices)
+  @reached = answer
+}
+
+pub fn set_form(next: Form) { @form = next }
+
+fn answer_for(books: Books, choices: Choices) -> Progress {
+  if best_plan(books, choices) is some(plan) { :found(plan) } else { :too_crowded }
+}
+
+fn problem_with(form: Form) -> BadPeriod? {
+  _ = period_between(form.from, form.to) catch problem { return problem }
+  none
+}
+
+fn question_for(books: Books, form: Form) -> Question? {
+  period = period_between(form.from, form.to) catch _ { return none }
+  Question { books, choices: Choices { period, closes_gaps: form.closes_gaps } }
+}
