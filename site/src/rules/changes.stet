@@ -4,18 +4,21 @@ import ./books { Books }
 import ./calendar { Move, keeps_guests, makes_moves }
 import ./dates { Season }
 import ./house { Minimum }
+import ./plans { YearPlan }
 import ./search { Plan }
 
 // `position` is the inquiry's, among those that were refused.
 pub type Change =
   | admit(position: Size, plan: Plan)
   | swap(moves: List<Move>)
+  | follow(plan: YearPlan)
   | set_minimum(season: Season, nights: Minimum)
 
 pub fn Change.moves(self) -> List<Move> {
   match self {
     :admit(_, plan) => plan.moves
     :swap(moves) => moves
+    :follow(plan) => plan.moves
     :set_minimum(_, _) => []
   }
 }
@@ -24,6 +27,7 @@ pub fn Change.moves(self) -> List<Move> {
 pub fn Change.applied_to(self, books: Books) -> Books? {
   claim if self is :admit(position, plan) { result == books.admitting(position, plan) }
   claim if self is :swap(moves) { result == books.shuffled(moves) }
+  claim if self is :follow(plan) { result == plan.applied_to(books) }
   claim if self is :set_minimum(season, nights) {
     result is some(after)
       and after == Books { ..books, minimums: after.minimums }
@@ -42,6 +46,7 @@ pub fn Change.applied_to(self, books: Books) -> Books? {
   match self {
     :admit(position, plan) => books.admitting(position, plan)
     :swap(moves) => books.shuffled(moves)
+    :follow(plan) => plan.applied_to(books)
     :set_minimum(season, nights) => {
       var after = copy books
       after.minimums.set(season, nights)

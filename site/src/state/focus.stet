@@ -24,7 +24,7 @@ pub fn toggle(pick: Pick) {
 
   // A selection that has left the books ends here too, or Undo could bring it back in hidden rooms.
   is_in_view = selection.room_type is some(it) and @filter.allows(:room_type(it))
-  if not is_in_view { selection.clear() }
+  if not is_in_view and not selection.is_on_plan { selection.clear() }
   if pick is :season(_) { show_worst_month() }
 }
 

@@ -26,6 +26,7 @@ var reached = Progress.unasked
 
 pub live bad_period: BadPeriod? = problem_with(@form)
 live question: Question? = question_for(ledger.books, @form)
+pub live period = @question?.choices.period
 
 // An answer to any other question is never shown, even for the moment before it's forgotten.
 pub live progress: Progress = if @asked is none or @asked == @question {
@@ -71,6 +72,6 @@ fn problem_with(form: Form) -> BadPeriod? {
 }
 
 fn question_for(books: Books, form: Form) -> Question? {
-  period = period_between(form.from, form.to) catch _ { return none }
-  Question { books, choices: Choices { period, closes_gaps: form.closes_gaps } }
+  days = period_between(form.from, form.to) catch _ { return none }
+  Question { books, choices: Choices { period: days, closes_gaps: form.closes_gaps } }
 }

@@ -1,5 +1,5 @@
-// The refused inquiry or the gap that's being looked into, and what the calendar shows because of
-// it.
+// The refused inquiry, the gap or the plan that's being looked into, and what the calendar shows
+// because of it.
 import ../rules/books { Books, Refusal }
 import ../rules/calendar { Move }
 import ../rules/changes { Change }
@@ -7,12 +7,14 @@ import ../rules/dates { Span }
 import ../rules/gaps { Gap }
 import ../rules/house { RoomType }
 import ../rules/inquiries { Inquiry }
+import ../rules/plans { YearPlan }
 import ../rules/survey { Survey }
 import ./ledger
+import ./planner
 import ./viewport
 
 // An inquiry is kept with its position, since another may take that when the books change.
-type Choice = nothing | refusal(position: Size, inquiry: Inquiry) | gap(id: Text)
+type Choice = nothing | refusal(position: Size, inquiry: Inquiry) | gap(id: Text) | plan
 
 var choice = Choice.nothing
 var wants_preview = false
@@ -21,6 +23,8 @@ pub live refusal: Refusal? =
   ledger.refusals.first_where(it => @choice == :refusal(it.position, it.inquiry))
 
 pub live gap: Gap? = ledger.findings.gaps.first_where(it => @choice == :gap(it.id()))
+pub live is_on_plan = @choice == :plan
+pub live plan: YearPlan? = if @is_on_plan { planner.plan } else { none }
 pub live room_type: RoomType? = @refusal?.inquiry.room_type else @gap?.room.room_type
 
 // What's being proposed. The list of moves, the preview and the button all go by this.
@@ -28,6 +32,8 @@ live change: Change? = if @refusal is some(refusal) and refusal.verdict is :fits
   :admit(refusal.position, plan)
 } else if @gap?.swap is some(swap) {
   :swap(swap.moves)
+} else if @plan is some(plan) and not plan.is_empty() {
+  :follow(plan)
 } else {
   none
 }
@@ -64,6 +70,16 @@ pub fn select_refusal(picked: Refusal) {
 pub fn select_gap(picked: Gap) {
   choose(:gap(picked.id()))
   reveal_with_moves(picked.span)
+}
+
+// Puts the plan on show, or the next one that's found. It keeps its preview if it's there already.
+pub fn select_plan() {
+  if @plan is none { choose(:plan) }
+}
+
+pub fn find_plan() {
+  choose(:plan)
+  planner.find()
 }
 
 pub fn preview(is_wanted: Bool) { @wants_preview = is_wanted }

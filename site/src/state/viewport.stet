@@ -29,6 +29,10 @@ pub fn center_on(night: F64) {
 pub fn show(span: Span) {
   is_in_sight = @first <= F64(span.first) and F64(span.end) <= @first + @width
   if not is_in_sight { center_on(F64(span.first + span.end) / 2.0) }
+  bring_into_view()
+}
+
+pub fn bring_into_view() {
   Window.scroll_into_view("details")
   Window.scroll_into_view("calendar")
 }

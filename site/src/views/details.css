@@ -39,7 +39,27 @@ header button { margin-left: auto; }
   font-size: 0.85rem;
 }
 
-.moves small { color: var(--muted-foreground); }
+.moves small, .passed-over small { color: var(--muted-foreground); }
+
+.figures { display: flex; flex-wrap: wrap; gap: 6px 28px; margin: 0; }
+.figures dt { margin: 0; color: var(--muted-foreground); font-size: 0.78rem; font-weight: 400; }
+.figures dd { margin: 0; color: var(--foreground); font-size: 1.15rem; font-weight: 600; }
+
+h3 { margin: 0 0 -4px; color: var(--muted-foreground); font: 400 0.78rem var(--font-sans); }
+
+.passed-over {
+  display: flex;
+  flex-wrap: wrap;
+  gap: 6px;
+  max-height: 7rem;
+  margin: 0;
+  padding: 0;
+  overflow-y: auto;
+  list-style: none;
+  font-size: 0.85rem;
+}
+
+.passed-over li { margin: 0; padding: 3px 10px; border-radius: 8px; background: var(--muted); }
 
 footer { display: flex; flex-wrap: wrap; gap: 8px 12px; align-items: center; margin-top: auto; }
 .effect { flex: 1; color: var(--muted-foreground); font-size: 0.85rem; white-space: nowrap; }

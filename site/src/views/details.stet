@@ -1,10 +1,14 @@
 // Says what could have been done about whatever is selected.
+import browser
 import icons { Icon }
 import ../rules/books { Refusal }
 import ../rules/calendar { Move }
 import ../rules/gaps { Gap }
+import ../rules/plans { YearPlan }
+import ../rules/steps
 import ../state/focus
 import ../state/ledger
+import ../state/planner
 import ../state/selection
 import ../state/viewport
 import ./explanations
@@ -19,6 +23,10 @@ pub view Details() {
       <RefusalDetails refusal={refusal}/>
     } else if selection.gap is some(gap) {
       <GapDetails gap={gap}/>
+    } else if selection.plan is some(plan) {
+      <PlanDetails plan={plan}/>
+    } else if selection.is_on_plan and planner.progress is :searching {
+      <p class="invitation muted">"Looking for the best plan…"</p>
     } else {
       <Invitation/>
     }
@@ -101,8 +109,53 @@ view GapDetails(gap: Gap) {
   <Actions label="Make the swap" done="The gap in {gap.room.label} is gone."/>
 }
 
+view PlanDetails(plan: YearPlan) {
+  period = planner.period else return
+  after = selection.proposal_findings?.losses() else ledger.losses
+  missed = steps.passed_over(plan, period, ledger.refusals)
+
+  <Heading
+    title={if plan.is_empty() { "Nothing to change" } else { "The best plan" }}
+    facts="For arrivals from {words.date(period.first)} to {words.date(period.end - 1)}"
+  >
+    <span class="badge primary">"Plan"</span>
+  </Heading>
+  <dl class="figures">
+    <div><dt>"Money won"</dt><dd>{words.euros(plan.won(ledger.books))}</dd></div>
+    <div><dt>"Bookings"</dt><dd>"{plan.bookings.size}"</dd></div>
+    <div><dt>"Moves"</dt><dd>"{plan.moves.size}"</dd></div>
+    <div>
+      <dt>"The year's stranded money"</dt>
+      <dd>
+        "{words.euros(ledger.losses.sum(it => it.euros()))} → {words.euros(after.sum(it => it.euros()))}"
+      </dd>
+    </div>
+  </dl>
+  if not missed.is_empty() {
+    <h3 id="passed-over">"Would fit alone, but not booked"</h3>
+    <ul class="passed-over" aria-labelledby="passed-over" tabindex="0">
+      for refusal in missed key refusal.position {
+        inquiry = refusal.inquiry
+        <li>
+          <b>{inquiry.guest}</b>
+          " {words.euros(inquiry.worth())} "
+          <small>"{words.stay_dates(inquiry.span)} · {inquiry.room_type.label}"</small>
+        </li>
+      }
+    </ul>
+  }
+  <Actions label="Keep this plan" done="The plan is kept.">
+    <button on.click={download_plan()}><Icon name={icons.download}/>"Download the plan"</button>
+  </Actions>
+}
+
+// Excel needs the byte-order mark to show accented names.
+fn download_plan() {
+  Files.download(File(["\u{feff}{steps.write(planner.steps)}"], "plan.csv"))
+}
+
 // `label` is on the button that carries out the proposal, and `done` is said afterward.
-view Actions(label: Str, done: Str) {
+view Actions(label: Str, done: Str, children: view() = view() {}) {
   after = selection.proposal_findings else return
   stranded = after.losses().size
 
@@ -116,6 +169,7 @@ view Actions(label: Str, done: Str) {
       </button>
     </div>
     <p class="effect">"The year's stranded nights: {ledger.losses.size} → {stranded}"</p>
+    children()
     <button class="primary" on.click={selection.carry_out(done)}>{label}</button>
   </footer>
 }

@@ -1,6 +1,8 @@
 // The panel beside the calendar, which lists the refused inquiries, the gaps, the stays or a plan.
 import widgets/tabs
 import ../state/focus
+import ../state/planner
+import ../state/selection
 import ./gap_list { GapList }
 import ./plan_tab { PlanTab }
 import ./refusal_list { RefusalList }
@@ -11,13 +13,18 @@ type Listing = refusals | gaps | stays | plan
 pub view Lists() {
   var listing = Listing.refusals
 
+  fn open(picked: Listing) {
+    @listing = picked
+    if picked == :plan and planner.plan is not none { selection.select_plan() }
+  }
+
   <section class="panel lists" aria-label="Refused inquiries, gaps, stays and plan">
     <tabs.Tabs
       id="lists"
       aria-label="Lists"
       items={Listing.all}
       selected={@listing}
-      on.select={@listing = value}
+      on.select={open(value)}
     >
       view label(item) {
         match item {

@@ -11,3 +11,4 @@ label { gap: 2px 8px; margin: 0; font-size: 0.85rem; }
 form button { justify-self: stretch; margin: 0; padding-inline: 6px; }
 
 .progress { margin: 0; padding: 10px 14px; font-size: 0.85rem; }
+.show-plan { flex: none; align-self: start; margin: 0 14px 10px; }

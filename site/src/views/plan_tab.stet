@@ -5,13 +5,15 @@ import ../rules/dates
 import ../rules/plans { YearPlan }
 import ../state/ledger
 import ../state/planner { Form }
+import ../state/selection
+import ../state/viewport
 import ./step_list { StepList }
 import ./words
 
 pub view PlanTab() {
   form = planner.form
 
-  <form novalidate on.submit={planner.find()}>
+  <form novalidate on.submit={ask()}>
     <DateField
       label="From"
       date={form.from}
@@ -33,6 +35,9 @@ pub view PlanTab() {
     <button>"Find the best plan"</button>
   </form>
   <p class="progress" class.danger={planner.bad_period is not none} role="status">{status()}</p>
+  if planner.plan is not none and selection.plan is none {
+    <button class="small show-plan" on.click={return_to_plan()}>"Show the plan"</button>
+  }
   if not planner.steps.is_empty() { <StepList/> }
 }
 
@@ -57,6 +62,17 @@ view DateField(label: Str, date: time.Date?, on.pick: time.Date?) {
       on.input={on.pick(@typed)}
     />
   </label>
+}
+
+fn ask() {
+  if planner.bad_period is not none { return }
+  selection.find_plan()
+  viewport.bring_into_view()
+}
+
+fn return_to_plan() {
+  selection.select_plan()
+  viewport.bring_into_view()
 }
 
 fn status() -> Text {

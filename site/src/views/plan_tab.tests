@@ -46,7 +46,7 @@ pub fn outcome(tab: BrowserTab) -> Text {
   progress(tab)
 }
 
-pub fn find(tab: BrowserTab) -> Text {
+pub fn search(tab: BrowserTab) -> Text {
   tab.click("Find the best plan")
   outcome(tab)
 }
@@ -64,7 +64,7 @@ test "nothing is searched until it's asked for, and then the steps are listed" {
   expect tab.is_checked("Also close gaps")
   wait(1s)
   expect progress(tab).starts_with("Only those who arrive") and steps(tab).is_empty()
-  expect find(tab) == "The best plan wins €1,550, with 2 bookings and 0 moves."
+  expect search(tab) == "The best plan wins €1,550, with 2 bookings and 0 moves."
   expect steps(tab)
     == ["1 Di 6–10 Jul · booked into Hayloft", "2 Eve 10–14 Jul · booked into Hayloft"]
 }
@@ -72,13 +72,13 @@ test "nothing is searched until it's asked for, and then the steps are listed" {
 test "only those who arrive in the period are moved, and only if gaps are to be closed" {
   tab = open_plan(gap_file)
   set_period(tab, "2026-07-10", "2026-07-10")
-  expect find(tab) == "The best plan wins €0, with 0 bookings and 1 move."
+  expect search(tab) == "The best plan wins €0, with 0 bookings and 1 move."
   expect steps(tab) == ["1 Ada 10–14 Jul · Hayloft → Belfry"]
   set_period(tab, "2026-07-11", "2026-12-31")
-  expect find(tab) == no_change and steps(tab).is_empty()
+  expect search(tab) == no_change and steps(tab).is_empty()
   set_period(tab, "2026-01-01", "2026-12-31")
   tab.click("Also close gaps")
-  expect find(tab) == no_change
+  expect search(tab) == no_change
 }
 
 test "a bad period gets a message and no plan" {
@@ -91,14 +91,14 @@ test "a bad period gets a message and no plan" {
   )
 
   tab = open_plan(roof_file)
-  _ = find(tab)
+  _ = search(tab)
   set_period(tab, from, to)
-  expect find(tab) == message and steps(tab).is_empty()
+  expect search(tab) == message and steps(tab).is_empty()
 }
 
 test "a date that's half rubbed out is missing" {
   tab = open_plan(roof_file)
-  _ = find(tab)
+  _ = search(tab)
   tab.press_in("From", "backspace")
   expect progress(tab) == "Give a date for both “From” and “To”." and steps(tab).is_empty()
 }

@@ -1,0 +1,146 @@
+// The ticket's cases for what a plan says, and for keeping it.
+import json
+import test_tabs { BrowserTab, css, open_tab }
+import ../rules/planning { crowded_summer }
+import ../sample { open_books }
+import ../views/plan_tab {
+  gap_file, no_change, open_plan, outcome, roof_file, search, set_period, withdrawn,
+}
+
+with test_tabs
+
+// The money won, the bookings, the moves and the stranded money.
+fn figures(tab: BrowserTab) -> Text { tab.texts(css("#details dd")).join(" | ") }
+
+fn money(tab: BrowserTab) -> Text { tab.texts(css(".amount")).join("") }
+
+fn passed_over(tab: BrowserTab) -> List<Text> { tab.texts(css(".passed-over li")) }
+
+fn offers_plan(tab: BrowserTab) -> List<Bool> {
+  ["Keep this plan", "Download the plan"].map(button => tab.is_visible(button))
+}
+
+fn last_download(tab: BrowserTab) -> List<Text> {
+  text = tab.downloads().last()?.body.utf8_lossy() else panic("nothing was downloaded")
+  (text.strip_prefix("\u{feff}") else panic("Excel needs the mark")).lines().map(it => Text(it))
+}
+
+test "the first year's plan ignores the filters, and is kept as one step of Undo" {
+  set_time_limit(120s)
+  tab = open_tab("/")
+  tab.click("Plan")
+  expect search(tab) == "The best plan wins €7,445, with 11 bookings and 115 moves."
+  expect figures(tab) == "€7,445 | 11 | 115 | €28,720 → €15,245"
+  tab.click(css("[aria-label^='Winter:']"))
+  expect figures(tab) == "€7,445 | 11 | 115 | €28,720 → €15,245"
+  _ = search(tab)
+  expect figures(tab) == "€7,445 | 11 | 115 | €28,720 → €15,245"
+
+  nights = tab.texts(css(".effect"))[0].cut_text("→ ").1 else panic("it has no figure for after")
+  tab.click("Keep this plan")
+  tab.click("Remove Winter")
+  expect money(tab) == "€15,245" and tab.texts(css(".extent span")) == ["{nights} nights"]
+  tab.click("Data")
+  expect tab.has_text(css("dialog"), "This year has 487 stays and 110 refused inquiries.")
+  tab.click("Close")
+  expect search(tab) == no_change and offers_plan(tab) == [false, false]
+  tab.click("Undo the last change")
+  expect money(tab) == "€28,720" and tab.is_disabled("Undo the last change")
+}
+
+test "the first year's plan follows the period and the box" {
+  set_time_limit(120s)
+  tab = open_tab("/")
+  tab.click("Plan")
+  tab.click("Also close gaps")
+  _ = search(tab)
+  expect figures(tab) == "€7,445 | 11 | 22 | €28,720 → €27,935"
+  set_period(tab, "2026-07-01", "2026-07-31")
+  _ = search(tab)
+  expect figures(tab) == "€1,190 | 2 | 5 | €28,720 → €27,925"
+  tab.click("Also close gaps")
+  _ = search(tab)
+  expect figures(tab) == "€1,190 | 2 | 8 | €28,720 → €27,070"
+  expect tab.is_disabled("Undo the last change") and tab.stored(:local, "books") is none
+}
+
+test "the roof file's plan books two in place of the biggest, and can be downloaded and kept" {
+  tab = open_plan(roof_file)
+  _ = search(tab)
+  expect figures(tab) == "€1,550 | 2 | 0 | €0 → €570" and offers_plan(tab) == [true, true]
+  expect tab.is_visible("The year's stranded nights: 0 → 3")
+  expect passed_over(tab) == ["Cy €1,360 7–14 Jul · Family loft"]
+  tab.click("Download the plan")
+  expect last_download(tab) == [
+    "action,name,arrival,nights,from,to",
+    "book,Di,2026-07-06,4,,hayloft",
+    "book,Eve,2026-07-10,4,,hayloft",
+  ]
+
+  tab.click("Keep this plan")
+  expect money(tab) == "€570" and offers_plan(tab) == [false, false]
+  tab.click("Data")
+  tab.click("Download CSV")
+  expect last_download(tab)[1..8] == [
+    "stay,Ada,hayloft,2026-07-02,4,phone,yes",
+    "stay,Ben,hayloft,2026-07-17,4,phone,yes",
+    "stay,Di,hayloft,2026-07-06,4,website,no",
+    "stay,Eve,hayloft,2026-07-10,4,agency,no",
+    "closed,Roof,belfry,2026-07-01,31,,",
+    "refused,Cy,loft,2026-07-07,7,phone,",
+    "refused,Flo,loft,2026-07-14,3,phone,",
+  ]
+}
+
+test "an inquiry that arrives outside the period is neither booked nor listed" {
+  tab = open_plan(roof_file)
+  set_period(tab, "2026-07-07", "2026-12-31")
+  _ = search(tab)
+  expect figures(tab) == "€1,360 | 1 | 0 | €0 → €760"
+  expect passed_over(tab) == ["Eve €790 10–14 Jul · Family loft"]
+  set_period(tab, "2026-01-01", "2026-07-06")
+  _ = search(tab)
+  expect figures(tab) == "€760 | 1 | 0 | €0 → €0" and passed_over(tab).is_empty()
+}
+
+test "a plan may only close a gap" {
+  tab = open_plan(gap_file)
+  set_period(tab, "2026-07-10", "2026-07-10")
+  _ = search(tab)
+  expect figures(tab) == "€0 | 0 | 1 | €380 → €0"
+  tab.click("Download the plan")
+  expect last_download(tab)[1..] == ["move,Ada,2026-07-10,4,hayloft,belfry"]
+}
+
+test "another tab's change withdraws the plan" {
+  tab = open_plan(roof_file)
+  other = open_tab("/")
+  _ = search(tab)
+  other.type("Summer minimum", "3 nights")
+  expect outcome(tab) == withdrawn and offers_plan(tab) == [false, false]
+  _ = search(tab)
+  expect figures(tab) == "€2,120 | 3 | 0 | €0 → €0"
+  expect tab.texts(css(".row-link b")) == ["Di", "Eve", "Flo"]
+}
+
+test "a plan isn't kept over work that this tab hasn't yet heard of" {
+  tab = open_plan(roof_file)
+  _ = search(tab)
+  theirs = (tab.stored(:local, "books") else "").replace(`"summer":4`, `"summer":3`)
+  tab.store(:local, "books", theirs, is_heard: false)
+  tab.click("Keep this plan")
+  expect tab.stored(:local, "books") == theirs and outcome(tab) == withdrawn
+}
+
+test "a crowded period gets advice and no plan, and a shorter one gets its plan" {
+  set_time_limit(120s)
+  tab = open_books(crowded_summer())
+  tab.click("Plan")
+  expect search(tab) == "This period is too crowded to search. Try a shorter period."
+  expect offers_plan(tab) == [false, false]
+  expect tab.stored(:local, "books") == json.encode(crowded_summer())
+
+  // Three rooms are sold from 1 June, for 27, 28 and 29 nights, and the fourth from 2 June for 27.
+  set_period(tab, "2026-06-01", "2026-06-07")
+  expect search(tab) == "The best plan wins €14,910, with 8 bookings and 0 moves."
+}
