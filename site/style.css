@@ -102,13 +102,17 @@ main.page-width {
 }
 
 .list-table .row-link span { overflow: hidden; text-overflow: ellipsis; }
+.list-table .step { vertical-align: text-bottom; }
 .list-table .row-link small { color: var(--muted-foreground); font-weight: 400; }
 
 /* The number of a move, which is the same in the list and on the calendar. */
 .step {
   flex: none;
-  width: 16px;
-  border-radius: 50%;
+  display: inline-block;
+  box-sizing: border-box;
+  min-width: 16px;
+  padding-inline: 2px;
+  border-radius: 8px;
   background: var(--move);
   color: var(--panel);
   font-size: 0.68rem;

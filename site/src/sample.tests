@@ -26,7 +26,7 @@ const rows: [Str] = [
   "ffffff..ggg...",
 ]
 
-fn inquiry(guest: Str, room_type: RoomType, from: Int, to: Int) -> Inquiry {
+pub fn inquiry(guest: Str, room_type: RoomType, from: Int, to: Int) -> Inquiry {
   Inquiry {
     guest,
     room_type,

@@ -1,12 +1,16 @@
 // What the person has chosen to look at.
 import ../rules/dates
 import ../rules/filters { Filter, Pick }
+import ../rules/gaps { Gap }
 import ../rules/survey { losses_in }
 import ./ledger
 import ./selection
 import ./viewport
 
 pub var filter = Filter {}
+
+// A plan is drawn whole, in all of the rooms.
+pub live calendar_filter = if selection.plan is none { @filter } else { Filter {} }
 
 pub live losses = ledger.losses.filter(loss => @filter.shows_loss(loss))
 
@@ -26,6 +30,13 @@ pub fn toggle(pick: Pick) {
   is_in_view = selection.room_type is some(it) and @filter.allows(:room_type(it))
   if not is_in_view and not selection.is_on_plan { selection.clear() }
   if pick is :season(_) { show_worst_month() }
+}
+
+// A plan's drawing has gaps in rooms that the filter hides, and selecting one brings its rooms back.
+pub fn select_gap(gap: Gap) {
+  rooms = Pick.room_type(gap.room.room_type)
+  if not @filter.allows(rooms) { @filter.toggle(rooms) }
+  selection.select_gap(gap)
 }
 
 // Scrolls the calendar to the month that has the most money stranded, of those in view.

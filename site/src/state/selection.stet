@@ -8,6 +8,7 @@ import ../rules/gaps { Gap }
 import ../rules/house { RoomType }
 import ../rules/inquiries { Inquiry }
 import ../rules/plans { YearPlan }
+import ../rules/steps { Step }
 import ../rules/survey { Survey }
 import ./ledger
 import ./planner
@@ -19,12 +20,16 @@ type Choice = nothing | refusal(position: Size, inquiry: Inquiry) | gap(id: Text
 var choice = Choice.nothing
 var wants_preview = false
 
+// A position among the plan's steps.
+pub var picked_step: Size? = none
+
 pub live refusal: Refusal? =
   ledger.refusals.first_where(it => @choice == :refusal(it.position, it.inquiry))
 
 pub live gap: Gap? = ledger.findings.gaps.first_where(it => @choice == :gap(it.id()))
 pub live is_on_plan = @choice == :plan
 pub live plan: YearPlan? = if @is_on_plan { planner.plan } else { none }
+pub live steps: List<Step> = if @is_on_plan { planner.steps } else { [] }
 pub live room_type: RoomType? = @refusal?.inquiry.room_type else @gap?.room.room_type
 
 // What's being proposed. The list of moves, the preview and the button all go by this.
@@ -62,6 +67,24 @@ pub live shown_findings = if @wants_preview and @proposal_findings is some(findi
   ledger.findings
 }
 
+// A plan that comes on show has at least one of its steps in sight.
+task reveal_plan {
+  restart on @steps
+
+  first = @steps.first() else return
+  viewport.measure()
+  if not @steps.any(step => viewport.is_in_sight(step.span)) { viewport.scroll_to(first.span) }
+}
+
+// Returns the place in its list of the move that's proposed for this stay.
+pub fn step_for(stay: Size) -> Size? {
+  if @is_on_plan {
+    @steps.find_where(step => step.action is :move(moved, _) and moved == stay)
+  } else {
+    @moves.find_where(move => move.stay == stay)
+  }
+}
+
 pub fn select_refusal(picked: Refusal) {
   choose(:refusal(picked.position, picked.inquiry))
   reveal_with_moves(picked.inquiry.span)
@@ -75,6 +98,18 @@ pub fn select_gap(picked: Gap) {
 // Puts the plan on show, or the next one that's found. It keeps its preview if it's there already.
 pub fn select_plan() {
   if @plan is none { choose(:plan) }
+}
+
+pub fn select_step(index: Size) {
+  select_plan()
+  @picked_step = index
+  viewport.show(@steps[index].span)
+}
+
+// A stay is only scrolled to, so it ends no selection but the plan's, whose drawing would hide it.
+pub fn select_stay(span: Span) {
+  if @is_on_plan { clear() }
+  viewport.show(span)
 }
 
 pub fn find_plan() {
@@ -95,6 +130,7 @@ pub fn carry_out(message: Str) {
 fn choose(next: Choice) {
   @choice = next
   @wants_preview = false
+  @picked_step = none
 }
 
 // Scrolls to these nights, and takes in the guests who'd move too, if there's room for them all.

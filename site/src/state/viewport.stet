@@ -25,10 +25,17 @@ pub fn center_on(night: F64) {
   begin_at(night - @width / 2.0)
 }
 
+pub fn is_in_sight(span: Span) -> Bool {
+  @first <= F64(span.first) and F64(span.end) <= @first + @width
+}
+
+pub fn scroll_to(span: Span) {
+  if not is_in_sight(span) { center_on(F64(span.first + span.end) / 2.0) }
+}
+
 // Scrolls the calendar to these nights, and the page to the calendar and the details under it.
 pub fn show(span: Span) {
-  is_in_sight = @first <= F64(span.first) and F64(span.end) <= @first + @width
-  if not is_in_sight { center_on(F64(span.first + span.end) / 2.0) }
+  scroll_to(span)
   bring_into_view()
 }
 

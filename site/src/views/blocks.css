@@ -72,3 +72,6 @@
   color: var(--primary-foreground);
   font-weight: 600;
 }
+
+.wanted :global(.step) { background: var(--primary-foreground); color: var(--primary); }
+.picked { outline: 2px solid var(--foreground); outline-offset: -1px; }

@@ -29,7 +29,7 @@ pub view Blocks(rows: Layout) {
     </Block>
   }
 
-  // In a preview the inquirer is the last of the stays, but is drawn by Proposal.
+  // In a preview the inquirers are the last of the stays, but are drawn by Proposal.
   for i, stay in calendar.stays[..ledger.books.calendar.stays.size] key i {
     top = rows.top(:room(stay.room)) else continue
     <StayBlock position={i} stay={stay} top={top}/>
@@ -58,14 +58,15 @@ fn is_aside(room: Room) -> Bool {
 }
 
 view StayBlock(position: Size, stay: Stay, top: Int) {
-  live step = selection.moves.find_where(move => move.stay == position)
+  live step = selection.step_for(position)
 
   <Block
     span={stay.span}
     top={top}
     class="stay"
-    class.left-out={is_aside(stay.room) or not focus.filter.allows(:source(stay.source))}
+    class.left-out={is_aside(stay.room) or not focus.calendar_filter.allows(:source(stay.source))}
     class.moving={@step is not none}
+    class.picked={@step is not none and @step == selection.picked_step}
     class.holding={selection.holders.has(position)}
     data-tip={explanations.of_stay(stay)}
   >
@@ -94,10 +95,10 @@ view GapBlock(gap: Gap, top: Int) {
       tabindex="-1"
       aria-label="Gap in {gap.room.label} on {words.date(gap.span.first)}"
       disabled={selection.is_previewing}
-      on.click={selection.select_gap(gap)}
+      on.click={focus.select_gap(gap)}
     >
       for loss in losses_in(gap) key loss.night {
-        <span class="loss" class.left-out={not focus.filter.shows_loss(loss)}>
+        <span class="loss" class.left-out={not focus.calendar_filter.shows_loss(loss)}>
           <CauseIcon cause={loss.cause}/>
         </span>
       }

@@ -53,7 +53,7 @@ view Invitation() {
   </div>
 }
 
-view Heading(title: Str, facts: Str, children: view()) {
+view Heading(title: Str, facts: Str, children: view() = view() {}) {
   <header>
     <h2>{title}</h2>
     children()
@@ -117,9 +117,7 @@ view PlanDetails(plan: YearPlan) {
   <Heading
     title={if plan.is_empty() { "Nothing to change" } else { "The best plan" }}
     facts="For arrivals from {words.date(period.first)} to {words.date(period.end - 1)}"
-  >
-    <span class="badge primary">"Plan"</span>
-  </Heading>
+  />
   <dl class="figures">
     <div><dt>"Money won"</dt><dd>{words.euros(plan.won(ledger.books))}</dd></div>
     <div><dt>"Bookings"</dt><dd>"{plan.bookings.size}"</dd></div>

@@ -8,8 +8,8 @@ import ./words
 
 pub view Overview(calendar: Calendar, findings: Survey) {
   var is_dragging = false
-  live rooms = focus.filter.rooms()
-  live losses = findings.losses().filter(loss => focus.filter.shows_loss(loss))
+  live rooms = focus.calendar_filter.rooms()
+  live losses = findings.losses().filter(loss => focus.calendar_filter.shows_loss(loss))
 
   fn follow(event: PointerEvent) {
     if @is_dragging and event.width > 0.0 {

@@ -1,14 +1,16 @@
-// Draws the selected inquiry, and the moves that would make space for it, over the room calendar.
+// Draws the selected inquiry or the plan's bookings, and the moves that are proposed, over the room
+// calendar.
 import ../rules/books { Refusal }
 import ../rules/calendar { Move }
 import ../rules/dates { Span }
-import ../rules/house { RoomType }
+import ../rules/house { Room, RoomType }
+import ../rules/steps { Step }
 import ../state/ledger
 import ../state/selection
 import ./blocks { Block }
 import ./layout { Layout, Row, left, row_height }
 
-data Arrow { span: Span, from: Row, to: Row, is_newcomer: Bool = false }
+data Arrow { span: Span, from: Row, to: Room, is_newcomer: Bool = false }
 
 const arrow_inset = 6
 const arrow_spacing = 10
@@ -17,6 +19,7 @@ pub view Proposal(rows: Layout) {
   if selection.refusal is some(refusal) {
     <Wanted key={refusal.position} refusal={refusal} rows={rows}/>
   }
+  <Bookings rows={rows}/>
   if not selection.is_previewing { <Arrows rows={rows}/> }
 }
 
@@ -26,7 +29,7 @@ view Wanted(refusal: Refusal, rows: Layout) {
   row: Row = if selection.is_previewing and refusal.verdict is :fits(plan) {
     :room(plan.room)
   } else {
-    :lane(inquiry.room_type)
+    :lane(inquiry.room_type, 0)
   }
 
   top = rows.top(row) else return
@@ -41,9 +44,23 @@ view Wanted(refusal: Refusal, rows: Layout) {
   <Block span={inquiry.span} top={top} class="wanted"><span>{inquiry.guest}</span></Block>
 }
 
+// A plan's bookings wait and drop in the same way.
+view Bookings(rows: Layout) {
+  starts = layout.starting_rows(selection.steps)
+
+  for i, step in selection.steps key i {
+    if step.action is not :book(_) { continue }
+    top = rows.top(if selection.is_previewing { :room(step.to) } else { starts[i] }) else continue
+    <Block span={step.span} top={top} class="wanted" class.picked={selection.picked_step == i}>
+      <span class="step">"{i + 1}"</span>
+      <span>{step.guest}</span>
+    </Block>
+  }
+}
+
 // Marks some nights in all of the rooms of one type.
 view Band(span: Span, room_type: RoomType, rows: Layout, is_full: Bool = false) {
-  lane = rows.top(:lane(room_type)) else return
+  lane = rows.top(:lane(room_type, 0)) else return
 
   <div
     class={if is_full { "band full" } else { "band" }}
@@ -56,26 +73,39 @@ view Band(span: Span, room_type: RoomType, rows: Layout, is_full: Bool = false) 
 
 fn arrow_for(move: Move) -> Arrow {
   stay = ledger.books.calendar.stays[move.stay]
-  Arrow { span: stay.span, from: :room(stay.room), to: :room(move.to) }
+  Arrow { span: stay.span, from: :room(stay.room), to: move.to }
 }
 
 fn newcomer_arrow(refusal: Refusal) -> List<Arrow> {
   :fits(plan) = refusal.verdict else return []
-  lane = Row.lane(refusal.inquiry.room_type)
-  [Arrow { span: refusal.inquiry.span, from: lane, to: :room(plan.room), is_newcomer: true }]
+  lane = Row.lane(refusal.inquiry.room_type, 0)
+  [Arrow { span: refusal.inquiry.span, from: lane, to: plan.room, is_newcomer: true }]
+}
+
+fn plan_arrows(steps: [Step]) -> List<Arrow> {
+  starts = layout.starting_rows(steps)
+  List.filled_by(steps.size, i => {
+    Step { action, span, to, .. } = steps[i]
+    Arrow { span, from: starts[i], to, is_newcomer: action is :book(_) }
+  })
 }
 
 view Arrows(rows: Layout) {
-  live arrows =
+  live arrows = if selection.is_on_plan {
+    plan_arrows(selection.steps)
+  } else {
     selection.moves.map(move => arrow_for(move)) + (selection.refusal.map(newcomer_arrow) else [])
+  }
 
   <svg class="arrows" width={layout.year_width} height={rows.height()} aria-hidden="true">
     for i, arrow in @arrows key i {
       from = rows.top(arrow.from) else continue
-      to = rows.top(arrow.to) else continue
+      to = rows.top(:room(arrow.to)) else continue
 
       // An arrow starts at the end of its stay, clear of the name and of other arrows.
-      crowd = @arrows[..i].count(other => other.span.end == arrow.span.end)
+      crowd = @arrows[..i].count(
+        other => other.span.end == arrow.span.end and other.to.room_type == arrow.to.room_type
+      )
       x = left(arrow.span.end) - arrow_inset - arrow_spacing * crowd
       <Pointer
         x={x}

@@ -1,5 +1,8 @@
-import test_tabs { BrowserTab, css, wait }
-import ../sample { drawn, open_case, open_sample, row_at, select }
+import test_tabs { BrowserTab, css, open_tab, wait }
+import ../rules/books { Books }
+import ../rules/sketch { sketch }
+import ../sample { drawn, inquiry, open_books, open_case, open_sample, row_at, select }
+import ./plan_tab { search }
 
 with test_tabs
 
@@ -79,4 +82,81 @@ test "selecting an inquiry scrolls the calendar to it" {
   select(tab, "Weeks")
   (wanted, tape) = (tab.bounding_box(css(".wanted")), tab.bounding_box(css("#tape")))
   expect tape.x <= wanted.x and wanted.x + wanted.width <= tape.x + tape.width
+}
+
+// The only plan that books all three moves b, and leaves the gap in Tern as it is.
+fn open_planned() -> BrowserTab {
+  calendar = sketch(["A..bb...", ".....CCC", "#.....##", "", "DD.EE"], first: 53)
+  refused = [
+    inquiry("Ng", :garden, 1, 8), inquiry("Oz", :garden, 0, 3), inquiry("Pi", :garden, 1, 6),
+  ]
+  tab = open_books(Books { calendar, refused })
+  tab.click("Plan")
+  expect search(tab).ends_with("with 3 bookings and 1 move.")
+  tab
+}
+
+fn bookings(tab: BrowserTab) -> List<Int> {
+  ["Oz", "Ng", "Pi"].map(guest => {
+    box = tab.bounding_box(css(".wanted", showing: guest))
+    (box.y - tab.bounding_box(css(".rows")).y).to_int_clamped(0, 999) / 27
+  })
+}
+
+test "a plan's bookings wait clear of each other, and its preview has everyone in their rooms" {
+  tab = open_planned()
+  expect tab.texts(css(".wanted")) == ["1 Oz", "2 Ng", "3 Pi"]
+    and tab.texts(css(".moving")) == ["4 b"]
+  expect bookings(tab) == [0, 1, 2] and stay(tab, "b") == "Fern 3..5"
+  expect arrows(tab) == ["Garden double to Clover", " to Fern", " to Heather", "Fern to Clover"]
+  tab.click("After")
+  expect ["Oz", "Ng", "Pi"].map(guest => drawn(tab, css(".wanted", showing: guest)))
+    == ["Clover 0..3", "Fern 1..8", "Heather 1..6"]
+  expect stay(tab, "b") == "Clover 3..5" and arrows(tab).is_empty()
+  expect tab.count(css(".gap")) == 1
+}
+
+test "selecting an inquiry, a gap or a stay puts the plan's drawing away until it's returned to" {
+  set_time_limit(120s)
+  tab = open_planned()
+  (list, row) = each(("Refused inquiries", "Oz"), ("Gaps", "Tern"), ("Stays", "A · Fern"))
+  tab.click(css("[role=tab]", showing: list))
+  expect tab.count(css(".arrow")) == 4
+  select(tab, row)
+  expect tab.count(css(".wanted .step")) == 0 and not tab.is_visible("Keep this plan")
+  tab.click("Plan")
+  expect tab.count(css(".arrow")) == 4 and tab.is_visible("Keep this plan")
+}
+
+test "a plan is drawn in rooms that are filtered out, and a gap there can be selected" {
+  tab = open_planned()
+  tab.click("Family loft: €0")
+  expect tab.count(css(".room-name")) == 9 and tab.count(css(".arrow")) == 4
+  tab.click("Gap in Tern on 25 Feb")
+  expect tab.count(css(".room-name")) == 5 and tab.count(css(".arrow")) == 0
+  expect drawn(tab, css(".gap.selected")) == "Tern 2..3"
+  tab.click("Show the plan")
+  expect tab.count(css(".room-name")) == 9 and not tab.is_visible("Show the plan")
+}
+
+test "picking a step takes the calendar to it, and marks it" {
+  tab = open_planned()
+  tab.click("After")
+  tab.click("Go to October")
+  wait(100ms)
+  tape = css("#tape")
+  expect not tab.bounding_box(css(".moving")).overlaps(tab.bounding_box(tape))
+  select(tab, "Fern → Clover")
+  expect tab.bounding_box(css(".moving")).overlaps(tab.bounding_box(tape))
+  expect tab.texts(css(".picked")) == ["4 b"] and stay(tab, "b") == "Clover 3..5"
+}
+
+test "all of the first year's steps are drawn, with their whole numbers" {
+  set_time_limit(120s)
+  tab = open_tab("/")
+  tab.click("Plan")
+  _ = search(tab)
+  numbers = tab.texts(css(".block .step")).filter_map(text => text.to_int())
+  expect numbers.sorted() == List.filled_by(126, i => i + 1) and tab.count(css(".arrow")) == 126
+  expect not tab.overflows_horizontally(css(".block .step", text: "126"))
 }

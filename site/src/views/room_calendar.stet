@@ -7,7 +7,8 @@ import ./overview { Overview }
 import ./tape { Tape }
 
 pub view RoomCalendar() {
-  live census = selection.shown_findings.census(focus.filter.rooms(), focus.filter.nights())
+  live census =
+    selection.shown_findings.census(focus.calendar_filter.rooms(), focus.calendar_filter.nights())
 
   task open_at_worst_month {
     await next_draw()

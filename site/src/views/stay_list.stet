@@ -7,7 +7,7 @@ import ../rules/dates { Span }
 import ../rules/house { Room }
 import ../state/focus
 import ../state/ledger
-import ../state/viewport
+import ../state/selection
 import ./explanations { of_closure, of_stay }
 import ./words
 
@@ -64,7 +64,7 @@ pub view StayList() {
 }
 
 view StayLink(row: Row) {
-  <button class="plain row-link" data-tip={row.tip} on.click={viewport.show(row.span())}>
+  <button class="plain row-link" data-tip={row.tip} on.click={selection.select_stay(row.span())}>
     <span><b>{row.name}</b><small>" · {row.room.label}"</small></span>
     <small>"{words.nights(row.nights)} from {words.date(row.span().first)}"</small>
   </button>

@@ -3,16 +3,16 @@ import fields
 import extra/data_table { column }
 import ../rules/steps { Step }
 import ../state/planner
-import ../state/viewport
+import ../state/selection
 import ./words
 
-data Row { index: Size }
+data Row { index: Size, guest: Text }
 pub Row is fields.Fields
 
 pub view StepList() {
-  live columns = [column("index", "Bookings and moves", sortable: false)]
+  live columns = [column("guest", "Bookings and moves", sortable: false)]
   live table = data_table.table(
-    List.filled_by(planner.steps.size, index => Row { index }),
+    List.filled_by(planner.steps.size, index => Row { index, guest: planner.steps[index].guest }),
     row => "{row.index}",
     @columns,
     is_paged: false,
@@ -26,7 +26,11 @@ pub view StepList() {
 }
 
 view StepLink(index: Size, step: Step) {
-  <button class="plain row-link" on.click={viewport.show(step.span)}>
+  <button
+    class="plain row-link"
+    aria-current={if selection.picked_step == index { "true" } else { none }}
+    on.click={selection.select_step(index)}
+  >
     <span>
       <span class="step">"{index + 1}"</span>
       " "

@@ -2,6 +2,7 @@
 import ../rules/dates { Night, nights_in_year }
 import ../state/focus
 import ../state/ledger
+import ../state/selection
 import ../state/viewport
 import ./blocks { Blocks }
 import ./layout { Layout, left }
@@ -9,7 +10,7 @@ import ./proposal { Proposal }
 import ./words
 
 pub view Tape() {
-  live rows = Layout.of(focus.filter.rooms())
+  live rows = Layout.of(focus.calendar_filter.rooms(), selection.steps)
 
   <div
     class="tape"
@@ -19,7 +20,9 @@ pub view Tape() {
     <div class="names">
       for i, row in @rows.rows key i {
         match row {
-          :lane(room_type) => <div class="type-name">{room_type.label}</div>
+          :lane(room_type, level) => <div class="type-name">
+            if level == 0 { {room_type.label} }
+          </div>
           :room(room) => <div class="room-name">{room.label}</div>
         }
       }
@@ -37,7 +40,9 @@ pub view Tape() {
           for night in 0..nights_in_year { <Day night={night}/> }
         </div>
         <div class="rows" style.height="{@rows.height()}px">
-          for i, row in @rows.rows key i { <div class="stripe" class.lane={row is :lane(_)}></div> }
+          for i, row in @rows.rows key i {
+            <div class="stripe" class.lane={row is :lane(_, _)}></div>
+          }
           <Blocks rows={@rows}/>
           <Proposal rows={@rows}/>
         </div>
@@ -63,7 +68,7 @@ view Day(night: Night) {
   <div
     class="day"
     class.weekend={weekday is :friday | :saturday}
-    class.left-out={not focus.filter.shows_night(night)}
+    class.left-out={not focus.calendar_filter.shows_night(night)}
   >
     <small>{weekday.short[..2]}</small>
     "{dates.date_of(night).day}"
