@@ -2,8 +2,9 @@
 import time
 import worker
 import ../rules/books { Books }
-import ../rules/choices { BadPeriod, Choices, period_between }
+import ../rules/choices { BadPeriod, Choices, is_left_out, period_between }
 import ../rules/dates { date_of, nights_in_year }
+import ../rules/inquiries { Inquiry }
 import ../rules/planning { best_plan }
 import ../rules/plans { YearPlan }
 import ../rules/steps { Step, steps_of }
@@ -13,6 +14,7 @@ pub data Form {
   from: time.Date? = date_of(0),
   to: time.Date? = date_of(nights_in_year - 1),
   closes_gaps: Bool = true,
+  left_out: List<Inquiry> = [],
 }
 
 pub type Progress = unasked | searching | found(YearPlan) | too_crowded | withdrawn
@@ -25,6 +27,11 @@ var asked: Question? = none
 var reached = Progress.unasked
 
 pub live bad_period: BadPeriod? = problem_with(@form)
+
+// The unticked inquiries that are still on the refused list.
+pub live unticked =
+  ledger.refusals.filter(it => is_left_out(@form.left_out, ledger.books.refused, it.position))
+
 live question: Question? = question_for(ledger.books, @form)
 pub live period = @question?.choices.period
 
@@ -62,6 +69,18 @@ pub action find() {
 
 pub fn set_form(next: Form) { @form = next }
 
+// It starts from those on show, so that a tick never goes to a twin who has since been booked.
+pub fn set_ticked(inquiry: Inquiry, is_ticked: Bool) {
+  var left_out = @unticked.map(it => it.inquiry)
+  if not is_ticked {
+    left_out.push(inquiry)
+  } else if left_out.find(inquiry) is some(at) {
+    _ = left_out.remove(at)
+  }
+
+  @form.left_out = left_out
+}
+
 fn answer_for(books: Books, choices: Choices) -> Progress {
   if best_plan(books, choices) is some(plan) { :found(plan) } else { :too_crowded }
 }
@@ -73,5 +92,8 @@ fn problem_with(form: Form) -> BadPeriod? {
 
 fn question_for(books: Books, form: Form) -> Question? {
   days = period_between(form.from, form.to) catch _ { return none }
-  Question { books, choices: Choices { period: days, closes_gaps: form.closes_gaps } }
+  Question {
+    books,
+    choices: Choices { period: days, closes_gaps: form.closes_gaps, left_out: form.left_out },
+  }
 }

@@ -92,6 +92,40 @@ test "the roof file's plan books two in place of the biggest, and can be downloa
   ]
 }
 
+const di = "Book Di, 6–10 Jul"
+
+fn booked(tab: BrowserTab) -> List<Text> {
+  _ = outcome(tab)
+  tab.texts(css(".row-link b"))
+}
+
+test "unticking an inquiry finds the plan without it, and ticking it again brings it back" {
+  tab = open_plan(roof_file)
+  _ = search(tab)
+  tab.click(di)
+  expect booked(tab) == ["Cy"] and figures(tab) == "€1,360 | 1 | 0 | €0 → €760"
+  expect tab.is_visible("The year's stranded nights: 0 → 4") and not tab.is_checked(di)
+  expect tab.texts(css(".passed-over b")) == ["Di", "Eve"]
+    and tab.is_visible("Refused inquiries (4)")
+  tab.click(di)
+  expect booked(tab) == ["Di", "Eve"] and figures(tab) == "€1,550 | 2 | 0 | €0 → €570"
+  expect tab.is_checked(di) and not tab.is_visible("Left out")
+}
+
+test "an unticked inquiry stays out while others are booked, and through Undo" {
+  tab = open_plan(roof_file)
+  _ = search(tab)
+  tab.click(di)
+  _ = outcome(tab)
+
+  // Booking Cy puts Eve in the place that Di had on the refused list.
+  tab.click("Keep this plan")
+  expect tab.texts(css(".left-out-list b")) == ["Di"]
+  tab.click("Undo the last change")
+  _ = search(tab)
+  expect booked(tab) == ["Cy"] and tab.texts(css(".left-out-list b")) == ["Di"]
+}
+
 test "an inquiry that arrives outside the period is neither booked nor listed" {
   tab = open_plan(roof_file)
   set_period(tab, "2026-07-07", "2026-12-31")
@@ -119,8 +153,7 @@ test "another tab's change withdraws the plan" {
   other.type("Summer minimum", "3 nights")
   expect outcome(tab) == withdrawn and offers_plan(tab) == [false, false]
   _ = search(tab)
-  expect figures(tab) == "€2,120 | 3 | 0 | €0 → €0"
-  expect tab.texts(css(".row-link b")) == ["Di", "Eve", "Flo"]
+  expect booked(tab) == ["Di", "Eve", "Flo"] and figures(tab) == "€2,120 | 3 | 0 | €0 → €0"
 }
 
 test "a plan isn't kept over work that this tab hasn't yet heard of" {

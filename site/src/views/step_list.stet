@@ -1,7 +1,9 @@
-// The table of a plan's bookings and moves.
+// The table of a plan's bookings and moves, and the inquiries that are left out of it.
 import fields
 import extra/data_table { column }
+import ../rules/inquiries { Inquiry }
 import ../rules/steps { Step }
+import ../state/ledger
 import ../state/planner
 import ../state/selection
 import ./words
@@ -10,7 +12,7 @@ data Row { index: Size, guest: Text }
 pub Row is fields.Fields
 
 pub view StepList() {
-  live columns = [column("guest", "Bookings and moves", sortable: false)]
+  live columns = [column("guest", "Bookings and moves", sortable: false), column("index", "Book", sortable: false, width: 64)]
   live table = data_table.table(
     List.filled_by(planner.steps.size, index => Row { index, guest: planner.steps[index].guest }),
     row => "{row.index}",
@@ -19,8 +21,13 @@ pub view StepList() {
   )
 
   <data_table.Table table={@table} label="Bookings and moves" cards={false} class="list-table">
-    view cell(row, _field) {
-      if planner.steps.get(row.index) is some(step) { <StepLink index={row.index} step={step}/> }
+    view cell(row, field) {
+      step = planner.steps.get(row.index) else return
+      if field == "guest" {
+        <StepLink index={row.index} step={step}/>
+      } else if step.action is :book(position) {
+        <Tick inquiry={ledger.books.refused[position]} is_ticked={true}/>
+      }
     }
   </data_table.Table>
 }
@@ -38,6 +45,31 @@ view StepLink(index: Size, step: Step) {
     </span>
     <small>"{words.stay_dates(step.span)} · {route(step)}"</small>
   </button>
+}
+
+pub view LeftOut() {
+  <fieldset class="left-out-list">
+    <legend>"Left out"</legend>
+    for refusal in planner.unticked key refusal.position {
+      inquiry = refusal.inquiry
+      <label>
+        <Tick inquiry={inquiry} is_ticked={false}/>
+        <span><b>{inquiry.guest}</b>" "<small>{words.stay_dates(inquiry.span)}</small></span>
+      </label>
+    }
+  </fieldset>
+}
+
+view Tick(inquiry: Inquiry, is_ticked: Bool) {
+  <input
+    type="checkbox"
+    aria-label="Book {inquiry.guest}, {words.stay_dates(inquiry.span)}"
+    checked={is_ticked}
+    on.change={
+      planner.set_ticked(inquiry, checked)
+      selection.find_plan()
+    }
+  />
 }
 
 fn route(step: Step) -> Text {
