@@ -26,6 +26,14 @@ pub fn Books.refusals(self) -> List<Refusal> {
   })
 }
 
+// Everyone who stayed or asked, with their nights. No booking, move or minimum changes this, so it
+// tells one year from another.
+pub fn Books.roster(self) -> List<(Text, Int, Int)> {
+  guests = @calendar.stays.map(it => (it.guest, Int(it.span.first), it.span.end))
+  inquirers = @refused.map(it => (it.guest, Int(it.span.first), it.span.end))
+  (guests + inquirers).sorted()
+}
+
 // Carries out a plan for the refused inquiry at this position. It returns none if the plan doesn't
 // work on these books.
 pub fn Books.admitting(self, position: Size, plan: Plan) -> Books? {

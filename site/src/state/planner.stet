@@ -46,13 +46,17 @@ pub live plan: YearPlan? = if @progress is :found(plan) { plan } else { none }
 pub live steps: List<Step> = @plan.map(plan => steps_of(plan, ledger.books)) else []
 
 // Without this, undoing a change would bring the plan back.
-task withdraw {
+task follow_question {
   restart on @question
 
-  if @asked is none or @asked == @question { return }
-  find.stop()
-  @asked = none
-  @reached = :withdrawn
+  if @asked != @question { withdraw() }
+}
+
+// Another tab, Undo and Redo can replace the year too, and the choices were made for the old one.
+task follow_year {
+  restart on ledger.books.roster()
+
+  reset()
 }
 
 pub action find() {
@@ -67,6 +71,11 @@ pub action find() {
   @reached = answer
 }
 
+pub fn reset() {
+  withdraw()
+  @form = Form {}
+}
+
 pub fn set_form(next: Form) { @form = next }
 
 // It starts from those on show, so that a tick never goes to a twin who has since been booked.
@@ -79,6 +88,12 @@ pub fn set_ticked(inquiry: Inquiry, is_ticked: Bool) {
   }
 
   @form.left_out = left_out
+}
+
+fn withdraw() {
+  find.stop()
+  @asked = none
+  @reached = if @reached is :unasked | :too_crowded { :unasked } else { :withdrawn }
 }
 
 fn answer_for(books: Books, choices: Choices) -> Progress {

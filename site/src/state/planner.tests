@@ -4,7 +4,7 @@ import test_tabs { BrowserTab, css, open_tab }
 import ../rules/planning { crowded_summer }
 import ../sample { open_books }
 import ../views/plan_tab {
-  gap_file, no_change, open_plan, outcome, roof_file, search, set_period, withdrawn,
+  drop_file, gap_file, no_change, open_plan, outcome, roof_file, search, set_period, withdrawn,
 }
 
 with test_tabs
@@ -124,6 +124,45 @@ test "an unticked inquiry stays out while others are booked, and through Undo" {
   tab.click("Undo the last change")
   _ = search(tab)
   expect booked(tab) == ["Cy"] and tab.texts(css(".left-out-list b")) == ["Di"]
+}
+
+fn choices(tab: BrowserTab) -> (Text, Text, Bool, Bool) {
+  (
+    tab.value("From"),
+    tab.value("To"),
+    tab.is_checked("Also close gaps"),
+    tab.is_visible("Left out"),
+  )
+}
+
+test "the choices outlast a change to the year, but not its replacement or a reload" {
+  set_time_limit(120s)
+  tab = open_plan(roof_file)
+  set_period(tab, "2026-07-01", "2026-07-31")
+  tab.click("Also close gaps")
+  _ = search(tab)
+  tab.click(di)
+  _ = outcome(tab)
+  tab.click("Keep this plan")
+  tab.click("Undo the last change")
+  expect choices(tab) == ("2026-07-01", "2026-07-31", false, true)
+
+  match each("the same file", "another tab", "undo", "reload") {
+    "the same file" => {
+      drop_file(tab, roof_file)
+      tab.click("Replace")
+    }
+    "another tab" => {
+      other = open_tab("/")
+      drop_file(other, "{roof_file}\nstay,Gus,fern,2026-03-01,3,phone,no")
+      other.click("Replace")
+    }
+    "undo" => tab.click("Undo the last change")
+    else => tab.reload()
+  }
+
+  tab.click("Plan")
+  expect choices(tab) == ("2026-01-01", "2026-12-31", true, false)
 }
 
 test "an inquiry that arrives outside the period is neither booked nor listed" {

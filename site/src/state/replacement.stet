@@ -3,6 +3,7 @@ import widgets/toasts
 import ../rules/books { Books }
 import ./focus
 import ./ledger
+import ./planner
 import ./selection
 
 // Whether `incoming` may take the place of `outgoing`, and what to say if it does.
@@ -44,6 +45,7 @@ pub fn cancel() { @question = none }
 fn replace_year(books: Books, message: Str) {
   selection.clear()
   ledger.replace_books(books, message)
+  planner.reset()
   focus.clear_filter()
   focus.show_worst_month()
 }

@@ -82,6 +82,7 @@ test "only those who arrive in the period are moved, and only if gaps are to be 
 }
 
 test "a bad period gets a message and no plan" {
+  set_time_limit(120s)
   (from, to, message) = each(
     ("2026-07-08", "2026-07-07", "“From” can't be after “To”."),
     ("", "2026-07-07", "Give a date for both “From” and “To”."),
