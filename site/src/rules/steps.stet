@@ -1,9 +1,10 @@
 // A plan as it's listed, drawn and downloaded.
 import csv
 import ./books { Books, Refusal }
-import ./calendar { Move }
+import ./calendar { Move, Stay }
 import ./dates { Span }
 import ./house { Room }
+import ./inquiries { Inquiry }
 import ./plans { Booking, YearPlan }
 
 pub type Action = move(stay: Size, from: Room) | book(position: Size)
@@ -28,11 +29,17 @@ fn step_for_booking(books: Books, booking: Booking) -> Step {
 // Returns the steps in order of arrival. On one day the moves come first, since they make the
 // space.
 pub fn steps_of(plan: YearPlan, books: Books) -> List<Step> {
-  claim is_permutation(
-    result,
-    plan.moves.map(it => step_for_move(books, it))
-      + plan.bookings.map(it => step_for_booking(books, it)),
-  )
+  claim result.size == plan.moves.size + plan.bookings.size
+  claim every move in plan.moves {
+    books.calendar.stays.get(move.stay) is some(Stay { guest, room, span, .. })
+      and result.has(Step { action: :move(move.stay, room), guest, span, to: move.to })
+  }
+
+  claim every booking in plan.bookings {
+    books.refused.get(booking.position) is some(Inquiry { guest, span, .. })
+      and result.has(Step { action: :book(booking.position), guest, span, to: booking.room })
+  }
+
   claim every i in 1..result.size { result[i - 1].span.first <= result[i].span.first }
 
   moves = plan.moves.map(it => step_for_move(books, it))
@@ -42,6 +49,14 @@ pub fn steps_of(plan: YearPlan, books: Books) -> List<Step> {
 
 // Returns the inquiries that arrive in the period and would fit alone, but aren't in the plan.
 pub fn passed_over(plan: YearPlan, period: Span, refusals: [Refusal]) -> List<Refusal> {
+  claim every it: Refusal {
+    result.has(it)
+      == (refusals.has(it)
+        and period.first <= it.inquiry.span.first < period.end
+        and it.verdict is :fits(_)
+        and not plan.bookings.any(booking => booking.position == it.position))
+  }
+
   refusals
     .filter(it => period.has(it.inquiry.span.first) and it.verdict is :fits(_))
     .filter(it => not plan.takes(it.position))

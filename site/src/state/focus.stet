@@ -32,7 +32,8 @@ pub fn toggle(pick: Pick) {
   if pick is :season(_) { show_worst_month() }
 }
 
-// A plan's drawing has gaps in rooms that the filter hides, and selecting one brings its rooms back.
+// A plan's drawing has gaps in rooms that the filter hides, and selecting one brings its rooms
+// back.
 pub fn select_gap(gap: Gap) {
   rooms = Pick.room_type(gap.room.room_type)
   if not @filter.allows(rooms) { @filter.toggle(rooms) }

@@ -12,7 +12,10 @@ data Row { index: Size, guest: Text }
 pub Row is fields.Fields
 
 pub view StepList() {
-  live columns = [column("guest", "Bookings and moves", sortable: false), column("index", "Book", sortable: false, width: 64)]
+  live columns = [
+    column("guest", "Bookings and moves", sortable: false),
+    column("index", "Book", sortable: false, width: 64),
+  ]
   live table = data_table.table(
     List.filled_by(planner.steps.size, index => Row { index, guest: planner.steps[index].guest }),
     row => "{row.index}",
