@@ -67,7 +67,7 @@ main.page-width {
   overflow: hidden;
 }
 
-.lists [role="tablist"] { flex: none; padding: 4px 14px 0; }
+.lists [role="tablist"] { flex: none; flex-wrap: wrap; gap: 0 16px; padding: 4px 14px 0; }
 
 .lists [role="tabpanel"] {
   display: flex;
@@ -126,7 +126,11 @@ main.page-width {
   .lists { grid-area: auto; height: 520px; }
 }
 
-@media (max-width: 600px) { .page-width { padding-inline: 12px; } }
+@media (max-width: 600px) {
+  .page-width { padding-inline: 12px; }
+  .lists [role="tablist"] { column-gap: 10px; }
+  .lists [role="tab"] { font-size: 0.8rem; }
+}
 
 @media (prefers-reduced-motion: reduce) {
   * { transition: none !important; animation: none !important; scroll-behavior: auto !important; }

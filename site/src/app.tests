@@ -2,6 +2,7 @@ import test_tabs { BrowserTab, css, open_tab, role }
 import ./rules/books { Books }
 import ./rules/sketch { sketch }
 import ./sample { open_books, open_sample, select }
+import ./views/plan_tab { search }
 
 with test_tabs
 
@@ -76,6 +77,24 @@ test "the page fits a phone, with a shuffle on show" {
   expect not tab.overflows_horizontally(css(".list-table"))
   tab.click(css("[role=tab]", showing: "Gaps"))
   expect not tab.overflows_horizontally(css(".list-table"))
+}
+
+test "the page fits a phone, with a plan on show" {
+  tab = open_tab("/")
+  tab.resize(360, 740)
+  expect not tab.overflows_horizontally(css("[role=tablist]"))
+  tab.click("Plan")
+  _ = search(tab)
+  expect not tab.overflows_horizontally(css("html"))
+  expect not tab.overflows_horizontally(css(".list-table"))
+}
+
+test "nothing breaks under random use that begins with a plan" {
+  set_time_limit(120s)
+  tab = open_sample()
+  tab.click("Plan")
+  _ = search(tab)
+  tab.run_random_steps(80)
 }
 
 test "nothing breaks under random use" {
