@@ -56,8 +56,20 @@ The brief leaves these open, so they're the owner's decisions or this page's own
     order. They keep their sources, and haven't chosen their rooms.
   - Any change to the year, the minimums or the choices withdraws it, and changing them back doesn't
     bring it back. Ticking or unticking an inquiry finds the new plan at once.
-  - The choices aren't saved, and are no step of Undo. Replacing the year resets them.
-  - A period that's too crowded to search gets the advice to try a shorter one, and no lesser plan.
+  - The choices aren't saved, and are no step of Undo. Replacing the year resets them, and so does
+    another tab, Undo or Redo if it brings in a year with other guests or dates.
+  - An unticked inquiry is under "Left out". It's also listed as fitting alone, if it does. Of
+    inquiries that are alike in every way, only as many are left out as were unticked.
+  - While it's drawn, the calendar ignores the filters. Selecting an inquiry, a gap or a stay puts
+    the drawing away, and so does Escape. The Plan tab, "Show the plan" or a step brings it back.
+    Selecting a gap in rooms that the filters hide adds those rooms to the picks.
+- **The search for a plan stops after 2,000,000 partial plans.** The period is then too crowded, and
+  gets the advice to try a shorter one, and no lesser plan. That took two seconds or so here. The
+  limit counts work and not time, so the answer is the same on any machine.
+  - A made-up year needs under a twentieth of that, and about a tenth of a second. Its stays with
+    1,000 inquiries are no slower.
+  - It takes hundreds of overlapping inquiries for rooms that are mostly empty to reach the limit. A
+    period of five days or fewer never does.
 - **Filters.** The money follows every pick. The calendar hides other room types and dims the rest,
   and its counts follow season, weekday and room type. Inquiries follow room type and season of
   arrival. A gap is listed, at its whole worth, if any of its nights is in view. The list of stays
@@ -112,8 +124,13 @@ The brief leaves these open, so they're the owner's decisions or this page's own
 - Booking an inquiry in, or making a swap, makes the listed moves and no others, and keeps the
   minimum stays. A booking adds that guest on the dates that they asked for, and takes just that
   inquiry off the list.
-- Whatever a button saves is the shuffle that's on show, or else changes only the minimum stays. The
-  exceptions are Undo, Redo and the Data dialog, and nothing else can write the books.
+- Keeping a plan makes its moves and no others, and keeps the minimum stays. It adds its inquiries as
+  the latest bookings, each once, in order of arrival and then in their old order, with their dates
+  and sources and no chosen room. Just those leave the refused list.
+- A plan's list has each of its moves and bookings, and nothing else, in order of arrival. Beside it
+  are just those inquiries that arrive in the period, were judged to fit, and aren't in the plan.
+- Whatever a button saves is the shuffle or the plan that's on show, or else changes only the minimum
+  stays. The exceptions are Undo, Redo and the Data dialog, and nothing else can write the books.
 - A swap has at most six moves, and a gap is blamed on room assignment just when one was found.
 - A source is blamed only for a gap of one night whose next night is taken, and only for an agency's
   or a tour operator's booking in that room.
@@ -126,8 +143,9 @@ The brief leaves these open, so they're the owner's decisions or this page's own
   that's real in only one order settles it. Reading a cell's numbers, and gathering the file's dates
   for this rule, are only tested.
 
-**Checked on every call.** The searches aren't proved. Each shuffle that they find goes through a check
-before it's shown, and it's that check that's proved. When they find none, nothing checks that.
+**Checked on every call.** The searches aren't proved. Each shuffle or plan that they find goes
+through a check before it's shown, and it's that check that's proved. When they find none, nothing
+checks that.
 
 - A proposed shuffle never splits a stay, changes its dates or its type of room, double-books a room,
   or moves a guest who chose their room.
@@ -136,6 +154,11 @@ before it's shown, and it's that check that's proved. When they find none, nothi
   gave those up.
 - A swap leaves none of its gap's nights stranded in that room. The number in "left N fewer nights
   stranded" is right for the whole house, and is at least the gap's length.
+- A plan keeps those same promises to every guest, and moves or books nobody who arrives outside the
+  period. It books an inquiry only whole, in its type of room, and if it meets its minimum and isn't
+  left out. Which inquiries the unticked boxes stand for is only tested.
+- A plan is never worse than doing nothing. One that books nobody moves guests only if gaps are to be
+  closed, and less money is then stranded.
 
 **Where the proofs stop.** They take each night's season, minimum and price from the same functions
 as the code does. They don't say which books and filters a view passes to the rules, or what it draws
@@ -152,6 +175,10 @@ one can still lose its change.
 - That a swap is found whenever "How it counts" allows one, that it's the smallest, and which booking
   left each gap, and so the choice between the other two causes. These are compared with a slow model,
   on 500 such calendars and a made-up year.
+- That no allowed plan is better than the one shown. Plans are compared with trying every plan, on
+  2,000 such calendars, with and without "Also close gaps". The first year's have the owner's figures.
+- That a kept plan gives the figures that were shown, when a plan is withdrawn and its choices reset,
+  its download, and which periods are too crowded.
 - Each night's season, weekday, minimum and price, against its date.
 - Which nights and inquiries the filters pick, a chart's sums while its own bars are picked, and
   that whatever is selected is in rooms that the calendar draws.
@@ -166,9 +193,9 @@ one can still lose its change.
 ## The code
 
 In site/src, rules/ has the plain functions and their claims, state/ has the vars, and views/ draws
-them. Start with rules/calendar.stet, rules/nights.stet and rules/search.stet. The claims about what
-the page may save are in app.stet, and the slow models are in rules/search.tests, rules/survey.tests
-and rules/arrivals.tests.
+them. Start with rules/calendar.stet, rules/nights.stet and rules/search.stet, and for plans with
+rules/planning.stet. The claims about what the page may save are in app.stet, and the slow models are
+in rules/search.tests, rules/plan_search.tests, rules/survey.tests and rules/arrivals.tests.
 
 It uses Stet's look, data table, tabs, dialog, toasts, tooltips, uploads, icons and undo. It leaves
 extra/zoomable, since the calendar scrolls one way under fixed room names and its text shouldn't

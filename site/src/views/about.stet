@@ -42,6 +42,14 @@ pub view About(on.close) {
       "who chose theirs. It has the benefit of hindsight, and keeps every stay of the year. Each gap "
       "and each inquiry is judged by itself, so making one shuffle can rule out another."
     </p>
+    <h3>"What a plan is"</h3>
+    <p>
+      "The Plan tab books inquiries and moves guests all at once, with the same promises, and only "
+      "touches those who arrive in the period that you choose. The best plan wins the most money, "
+      "then strands the least, then moves the fewest guests. Without “Also close gaps”, fewer moves "
+      "come before less stranded money. If a period is too crowded to search, you're told so, and "
+      "never offered a lesser plan."
+    </p>
     <footer><button on.click={on.close()}>"Close"</button></footer>
   </dialog.Dialog>
 }
