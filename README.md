@@ -8,6 +8,7 @@ could have been taken by shifting other guests among equivalent rooms.
 - **Select a refused inquiry or a gap** to see the moves drawn on the calendar, before and after.
   You can keep a shuffle, and undo it.
 - **Stays** lists and searches every stay and closure, and takes the calendar to the one you pick.
+  "Change nights" makes a stay longer or shorter.
 - **Plan** finds the best bookings and moves for a whole period at once. You can download the plan,
   or keep it as one step of Undo.
 - **Try another minimum stay** for any season, on the same bookings.
@@ -57,7 +58,9 @@ The brief leaves these open, so they're the owner's decisions or this page's own
   - Any change to the year, the minimums or the choices withdraws it, and changing them back doesn't
     bring it back. Ticking or unticking an inquiry finds the new plan at once.
   - The choices aren't saved, and are no step of Undo. Replacing the year resets them, and so does
-    another tab, Undo or Redo if it brings in a year with other guests or dates.
+    another tab, Undo or Redo if it brings in a year with other guests or dates. "Change nights"
+    doesn't make it another year, so they stay through that, its Undo and Redo, and in other tabs.
+    A file with other nights is another year, even if nothing else in it differs.
   - An unticked inquiry is under "Left out". It's also listed as fitting alone, if it does. Of
     inquiries that are alike in every way, only as many are left out as were unticked.
   - While it's drawn, the calendar ignores the filters. Selecting an inquiry, a gap or a stay puts
@@ -74,6 +77,15 @@ The brief leaves these open, so they're the owner's decisions or this page's own
   and its counts follow season, weekday and room type. Inquiries follow room type and season of
   arrival. A gap is listed, at its whole worth, if any of its nights is in view. The list of stays
   follows room type.
+- **"Change nights"** moves a stay's day of departure, as one step of Undo, and changes nothing else.
+  Any stay has it, even if its guest chose the room, and it may go under its minimum. No closure has.
+  - Anything but a whole number from 1 up gets a message, and so does a last night after 31 December.
+  - **A stay can't grow into a night on which its room is sold or closed,** since no room is ever
+    double-booked. The message gives the most nights that fit. Nobody is moved to make space.
+  - After a message the question stays open. "Cancel", Escape or a click outside closes it. So does
+    saving the same number, which is no step of Undo and leaves a plan on show.
+  - If the year changes while the question is open, in another tab or by Undo, the question closes
+    and nothing is saved.
 - **Replacing the year asks first.** That goes for "Make up another year", "Start over" and a good
   file, unless the year on show is the first made-up one exactly as it came, minimums included.
   - The question says how many stays and refused inquiries would go. "Download it first" leaves it
