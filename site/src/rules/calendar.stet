@@ -12,6 +12,9 @@ pub data Closure { reason: Text, room: Room, span: Span }
 // `stay` is a position in the calendar's stays.
 pub data Move { stay: Size, to: Room }
 
+// `taken` has the first night on which the stay's room isn't free for it.
+pub type BadNights = not_a_count | past_year | taken(night: Night)
+
 // The stays are in the order in which they were booked.
 pub type Calendar { pub readonly stays: List<Stay>, pub readonly closures: List<Closure> }
   // allow(slow-guard): a year has only 3,285 room-nights to fill, and usually about 500 stays.
@@ -87,6 +90,46 @@ pub fn Calendar.close(edit self, closure: Closure) -> Bool {
   if not @is_free(closure.room, closure.span) { return false }
   @closures.push(closure)
   true
+}
+
+// Whether `after` differs from `before` in nothing but the day on which this stay ends.
+pub spec fn moves_only_departure(before: Calendar, position: Size, after: Calendar) -> Bool {
+  after.closures == before.closures
+    and after.stays.size == before.stays.size
+    and every i, stay in before.stays {
+      after.stays[i] == Stay { ..stay, span: after.stays[i].span }
+        and after.stays[i].span.first == stay.span.first
+        and (i == position or after.stays[i].span.end == stay.span.end)
+    }
+}
+
+// Gives a stay this many nights, from the same arrival.
+pub fn Calendar.with_nights(self, position: Size, nights: Int) -> Calendar fails BadNights {
+  require position < @stays.size
+
+  claim if succeeds {
+    moves_only_departure(self, position, result) and result.stays[position].span.size() == nights
+  }
+
+  // Neither a minimum nor a chosen room stands in the way, so a guest can always leave early.
+  claim succeeds
+    == (1 <= nights <= dates.nights_in_year - @stays[position].span.first
+      and every night in @stays[position].span.end..@stays[position].span.first + nights {
+        @is_vacant(@stays[position].room, night)
+      })
+
+  stay = @stays[position]
+  if nights < 1 { fail BadNights.not_a_count }
+  span = Span.starting(stay.span.first, nights) else fail BadNights.past_year
+  for night in stay.span.end..span.end {
+    if not @is_free(stay.room, Span { first: night, end: night + 1 }) {
+      fail BadNights.taken(night)
+    }
+  }
+
+  var stays = copy @stays
+  stays[position].span = span
+  Calendar { stays, closures: @closures }
 }
 
 // Returns the calendar as it would be if these guests hadn't chosen their rooms.

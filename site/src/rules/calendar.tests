@@ -1,3 +1,7 @@
+import random
+import ./books { Books }
+import ./crowded { crowd }
+import ./sheet
 import ./sketch { picture, sketch }
 
 test "a room that's sold or closed can't be booked or closed again" {
@@ -40,4 +44,52 @@ test "a saved calendar isn't read if anything in a room overlaps" {
     (`"first":14,"end":15`, `"first":14,"end":16`),
   )
   expect saved.contains(was) and json.try_decode<Calendar>(saved.replace(was, clash)) is none
+}
+
+test "a stay can shrink to one night, or grow up to the next stay or closure" {
+  calendar = sketch(["AAA..b..#."])
+  expect picture(calendar.with_nights(0, 1), 1, 10) == ["A....b..#."]
+  expect picture(calendar.with_nights(0, 5), 1, 10) == ["AAAAAb..#."]
+  expect picture(calendar.with_nights(1, 3), 1, 10) == ["AAA..bbb#."]
+  expect calendar.with_nights(0, 3) == calendar
+  expect calendar.with_nights(0, 6) fails BadNights.taken(15)
+  expect calendar.with_nights(1, 4) fails BadNights.taken(18)
+
+  // The last of these nights is empty, but b is in between.
+  expect calendar.with_nights(0, 7) fails BadNights.taken(15)
+}
+
+test "a stay has at least one night, and none after 31 December" {
+  calendar = sketch(["aa."], first: 362)
+  expect calendar.with_nights(0, 3).stays[0].span == Span { first: 362, end: 365 }
+  expect calendar.with_nights(0, each(0, -1)) fails BadNights.not_a_count
+  expect calendar.with_nights(0, each(4, Int.max_value())) fails BadNights.past_year
+}
+
+test "changing a stay's nights is just like changing them in the file, on 2,000 calendars" {
+  var rng = random.new(17)
+  var shorter = 0, longer = 0, refused = 0
+  for _ in 0..2000 {
+    made = crowd(edit rng)
+    if made.calendar.stays.is_empty() { continue }
+    books = Books { calendar: made.calendar, refused: [], minimums: made.minimums }
+    (position, nights) = (rng.below(books.calendar.stays.size), rng.below(9) - 1)
+
+    var rows = sheet.write(books).lines().map(row => row.split(',').list().map(it => Text(it)))
+    rows[1 + position][4] = "{nights}"
+    file = rows.map(row => row.join(",")).join("\n")
+
+    after = books.calendar.with_nights(position, nights) catch _ {
+      expect sheet.read(file, books.minimums) fails sheet.BadRow { .. }
+      refused += 1
+      continue
+    }
+
+    expect sheet.read(file, books.minimums) == Books { ..books, calendar: after }
+    was = books.calendar.stays[position].span.size()
+    if nights < was { shorter += 1 }
+    if nights > was { longer += 1 }
+  }
+
+  expect shorter > 100 and longer > 100 and refused > 100
 }
