@@ -2,7 +2,8 @@
 import widgets/toasts
 import widgets/tooltips
 import ./rules/books { Books }
-import ./rules/calendar { keeps_guests, makes_moves }
+import ./rules/calendar { keeps_guests, makes_moves, moves_only_departure }
+import ./state/departure
 import ./state/ledger
 import ./state/replacement
 import ./state/selection
@@ -14,16 +15,25 @@ import ./views/headline { Headline }
 import ./views/lists { Lists }
 import ./views/masthead { Masthead }
 import ./views/minimums { MinimumStays }
+import ./views/nights_dialog { AskForNights }
 import ./views/room_calendar { RoomCalendar }
 
-// Whatever any button saves is the shuffle that's on show, or else changes only the minimum stays.
+// Whatever any button saves is the shuffle that's on show, or else changes only the minimum stays,
+// or only the departure of the stay that's being asked about, in the very year that it was asked
+// of.
 claim before ledger.save_change(next, _) {
   next == Books { ..ledger.books, minimums: next.minimums }
     or (selection.proposal == next
       and next.minimums == ledger.books.minimums
       and keeps_guests(ledger.books.calendar, next.calendar)
       and makes_moves(ledger.books.calendar, selection.moves, next.calendar))
+    or (departure.question is some(asked)
+      and asked.books == ledger.books
+      and next == Books { ..ledger.books, calendar: next.calendar }
+      and moves_only_departure(ledger.books.calendar, asked.position, next.calendar))
 }
+
+claim never uses departure.save except [AskForNights]
 
 // The only other ways to change the books are Undo, Redo and putting in another year.
 claim never uses ledger.replace_books except [ledger.save_change, DataDialog]
@@ -75,6 +85,7 @@ view Page() {
     </main>
     if @overlay == :data { <DataDialog on.close={@overlay = none}/> }
     if @overlay == :about { <About on.close={@overlay = none}/> }
+    if departure.question is some(question) { <AskForNights stay={question.stay()}/> }
     <toasts.ToastList/>
     <tooltips.Tooltips/>
   </div>

@@ -1,7 +1,7 @@
 // The ways in which a person can change the books. The page lists a change's moves, previews it and
 // saves it from the same value, so those can't disagree.
 import ./books { Books }
-import ./calendar { Move, keeps_guests, makes_moves }
+import ./calendar { Move, keeps_guests, makes_moves, moves_only_departure }
 import ./dates { Season }
 import ./house { Minimum }
 import ./plans { YearPlan }
@@ -13,13 +13,14 @@ pub type Change =
   | swap(moves: List<Move>)
   | follow(plan: YearPlan)
   | set_minimum(season: Season, nights: Minimum)
+  | set_nights(stay: Size, nights: Int)
 
 pub fn Change.moves(self) -> List<Move> {
   match self {
     :admit(_, plan) => plan.moves
     :swap(moves) => moves
     :follow(plan) => plan.moves
-    :set_minimum(_, _) => []
+    :set_minimum(_, _) | :set_nights(_, _) => []
   }
 }
 
@@ -37,8 +38,14 @@ pub fn Change.applied_to(self, books: Books) -> Books? {
       }
   }
 
-  // Whatever the change, no guest is dropped or wronged, and only those who are listed move.
-  claim if result is some(after) {
+  claim if self is :set_nights(stay, nights) and result is some(after) {
+    after == Books { ..books, calendar: after.calendar }
+      and moves_only_departure(books.calendar, stay, after.calendar)
+      and after.calendar.stays[stay].span.size() == nights
+  }
+
+  // Whatever the other change, no guest is dropped or wronged, and only those who are listed move.
+  claim if self is not :set_nights(_, _) and result is some(after) {
     keeps_guests(books.calendar, after.calendar)
       and makes_moves(books.calendar, @moves(), after.calendar)
   }
@@ -51,6 +58,11 @@ pub fn Change.applied_to(self, books: Books) -> Books? {
       var after = copy books
       after.minimums.set(season, nights)
       after
+    }
+    :set_nights(stay, nights) => {
+      if stay >= books.calendar.stays.size { return none }
+      calendar = books.calendar.with_nights(stay, nights) catch _ { return none }
+      Books { ..books, calendar }
     }
   }
 }

@@ -47,12 +47,16 @@ test "the stays and closures of the rooms in view are listed by date, and can be
   expect tab.texts(css("tbody td")) == [
     "Repairs · Hayloft 53 nights from 1 Jan",
     "Closed",
+    "",
     "f · Hayloft 6 nights from 23 Feb",
     "Phone",
+    "Change nights",
     "g · Hayloft 3 nights from 3 Mar",
     "Phone",
+    "Change nights",
     "Repairs · Hayloft 298 nights from 9 Mar",
     "Closed",
+    "",
   ]
   tab.type("Find a guest or a room", "fern")
   wait(1s)

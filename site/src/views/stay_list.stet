@@ -5,13 +5,24 @@ import extra/data_table { column }
 import ../rules/calendar { Calendar }
 import ../rules/dates { Span }
 import ../rules/house { Room }
+import ../state/departure
 import ../state/focus
 import ../state/ledger
 import ../state/selection
 import ./explanations { of_closure, of_stay }
 import ./words
 
-data Row { arrival: time.Date, nights: Int, room: Room, name: Text, source: Text, tip: Text }
+// `stay` is a position in the calendar's stays, which a closure doesn't have.
+data Row {
+  arrival: time.Date,
+  nights: Int,
+  room: Room,
+  name: Text,
+  source: Text,
+  tip: Text,
+  stay: Size? = none,
+}
+
 pub Row is fields.Fields
 
 fn row_for(span: Span, room: Room, name: Str, source: Str, tip: Str) -> Row {
@@ -24,8 +35,11 @@ fn Row.span(self) -> Span {
 }
 
 fn rows_for(calendar: Calendar) -> List<Row> {
-  stays =
-    calendar.stays.map(it => row_for(it.span, it.room, it.guest, it.source.label, of_stay(it)))
+  stays = List.filled_by(calendar.stays.size, position => {
+    it = calendar.stays[position]
+    Row { ..row_for(it.span, it.room, it.guest, it.source.label, of_stay(it)), stay: position }
+  })
+
   closures =
     calendar.closures.map(it => row_for(it.span, it.room, it.reason, "Closed", of_closure(it)))
   stays + closures
@@ -36,7 +50,8 @@ pub view StayList() {
     .filter(row => focus.filter.allows(:room_type(row.room.room_type)))
   live columns = [
     column("arrival", "Stay", also_shows: ["name", "room"]),
-    column("source", "Source", width: 124),
+    column("source", "Source", width: 108),
+    data_table.actions_column("Change nights", width: 76),
   ]
   live table = data_table.table(
     @rows,
@@ -57,7 +72,8 @@ pub view StayList() {
     view cell(row, field) {
       match field {
         "arrival" => <StayLink row={row}/>
-        else => "{row.source}"
+        "source" => "{row.source}"
+        else => if row.stay is some(position) { <ChangeNights row={row} position={position}/> }
       }
     }
   </data_table.Table>
@@ -67,5 +83,15 @@ view StayLink(row: Row) {
   <button class="plain row-link" data-tip={row.tip} on.click={selection.select_stay(row.span())}>
     <span><b>{row.name}</b><small>" · {row.room.label}"</small></span>
     <small>"{words.nights(row.nights)} from {words.date(row.span().first)}"</small>
+  </button>
+}
+
+view ChangeNights(row: Row, position: Size) {
+  <button
+    class="small change-nights"
+    aria-label="Change nights for {row.name}, {row.room.label}, {words.date(row.span().first)}"
+    on.click={departure.ask(position)}
+  >
+    "Change nights"
   </button>
 }
