@@ -5,7 +5,15 @@ import ./house { Minimums }
 import ./inquiries { Inquiry, Verdict }
 import ./search { Plan }
 
-pub data Books { calendar: Calendar, refused: List<Inquiry>, minimums: Minimums = Minimums {} }
+pub data Books {
+  calendar: Calendar,
+  refused: List<Inquiry>,
+  minimums: Minimums = Minimums {},
+  // This goes up when a year with other guests or dates is put in. Without it, Undo and other tabs
+  // couldn't tell a file that has other nights from a change to a stay's nights.
+  edition: Int = 0,
+}
+
 pub Books is Json
 
 // A refused inquiry, with its position among them and what could have been done about it.
@@ -26,12 +34,25 @@ pub fn Books.refusals(self) -> List<Refusal> {
   })
 }
 
-// Everyone who stayed or asked, with their nights. No booking, move or minimum changes this, so it
-// tells one year from another.
-pub fn Books.roster(self) -> List<(Text, Int, Int)> {
+// Everyone who stayed or asked, with their nights.
+fn Books.roster(self) -> List<(Text, Int, Int)> {
   guests = @calendar.stays.map(it => (it.guest, Int(it.span.first), it.span.end))
   inquirers = @refused.map(it => (it.guest, Int(it.span.first), it.span.end))
   (guests + inquirers).sorted()
+}
+
+// Tells one year from another. No booking, move, minimum or change of nights alters it. The
+// arrivals are for a year that comes with no edition, as when the browser's storage is cleared.
+pub fn Books.identity(self) -> (Int, List<(Text, Int)>) {
+  (@edition, @roster().map(((guest, arrival, _)) => (guest, arrival)))
+}
+
+// Returns `incoming` as it's saved in the place of these books.
+pub fn Books.replaced_by(self, incoming: Books) -> Books {
+  claim result == Books { ..incoming, edition: result.edition }
+  claim (result.edition == @edition) == (incoming.roster() == @roster())
+
+  Books { ..incoming, edition: if incoming.roster() == @roster() { @edition } else { @edition + 1 } }
 }
 
 // Carries out a plan for the refused inquiry at this position. It returns none if the plan doesn't
@@ -51,7 +72,7 @@ pub fn Books.admitting(self, position: Size, plan: Plan) -> Books? {
   calendar = try inquiries.admit(@calendar, try @refused.get(position), plan)
   var refused = copy @refused
   _ = refused.remove(position)
-  Books { calendar, refused, minimums: @minimums }
+  Books { ..self, calendar, refused }
 }
 
 pub fn Books.shuffled(self, moves: [Move]) -> Books? {

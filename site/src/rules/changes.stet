@@ -50,6 +50,8 @@ pub fn Change.applied_to(self, books: Books) -> Books? {
       and makes_moves(books.calendar, @moves(), after.calendar)
   }
 
+  claim if result is some(after) { after.edition == books.edition }
+
   match self {
     :admit(position, plan) => books.admitting(position, plan)
     :swap(moves) => books.shuffled(moves)

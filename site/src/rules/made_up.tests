@@ -6,7 +6,7 @@ test "a seed always gives the same year, and another seed gives another" {
 
 test "every stay meets the minimum, and no inquiry was refused while a room was free" {
   for seed in 1..=5 {
-    Books { calendar, refused, minimums } = year(seed)
+    Books { calendar, refused, minimums, edition: _ } = year(seed)
     expect calendar.stays.size > 400 and refused.size > 40
     expect calendar.stays.all(stay => stay.span.size() >= minimums.on(stay.span.first))
     for inquiry in refused {

@@ -66,7 +66,7 @@ pub fn YearPlan.applied_to(self, books: Books) -> Books? {
     if not @takes(position) { refused.push(inquiry) }
   }
 
-  Books { calendar, refused, minimums: books.minimums }
+  Books { ..books, calendar, refused }
 }
 
 fn is_before(refused: [Inquiry], a: Booking, b: Booking) -> Bool {

@@ -54,7 +54,7 @@ task follow_question {
 
 // Another tab, Undo and Redo can replace the year too, and the choices were made for the old one.
 task follow_year {
-  restart on ledger.books.roster()
+  restart on ledger.books.identity()
 
   reset()
 }

@@ -2,7 +2,8 @@
 import json
 import test_tabs { BrowserTab, css, open_tab }
 import ../rules/planning { crowded_summer }
-import ../sample { open_books }
+import ../sample { open_books, sample_books }
+import ../views/nights_dialog { change_nights }
 import ../views/plan_tab {
   drop_file, gap_file, no_change, open_plan, outcome, roof_file, search, set_period, withdrawn,
 }
@@ -163,6 +164,98 @@ test "the choices outlast a change to the year, but not its replacement or a rel
 
   tab.click("Plan")
   expect choices(tab) == ("2026-01-01", "2026-12-31", true, false)
+}
+
+const usual_choices = ("2026-01-01", "2026-12-31", true, false)
+const july_choices = ("2026-07-01", "2026-07-31", false, false)
+
+fn choose_july(tab: BrowserTab) {
+  set_period(tab, "2026-07-01", "2026-07-31")
+  tab.click("Also close gaps")
+}
+
+fn give_ada(tab: BrowserTab, nights: Str) {
+  tab.click("Stays")
+  change_nights(tab, "Ada", nights)
+  tab.click("Plan")
+}
+
+test "changing a stay's nights withdraws the plan, and keeps the choices through Undo and Redo" {
+  set_time_limit(120s)
+  tab = open_plan(roof_file.replace("\nrefused,Flo,loft,2026-07-14,3,phone,", ""))
+  choose_july(tab)
+  _ = search(tab)
+  give_ada(tab, "4")
+  expect booked(tab) == ["Di", "Eve"] and figures(tab) == "€1,550 | 2 | 0 | €0 → €570"
+  give_ada(tab, "5")
+  expect outcome(tab) == withdrawn and offers_plan(tab) == [false, false]
+  tab.click("Refused inquiries (3)")
+  expect tab.has_text(css("tr", showing: "Di"), "Full")
+  tab.click("Plan")
+  expect choices(tab) == july_choices
+  _ = search(tab)
+  expect booked(tab) == ["Cy"] and figures(tab) == "€1,360 | 1 | 0 | €0 → €570"
+  for button in ["Undo the last change", "Redo"] {
+    tab.click(button)
+    expect outcome(tab) == withdrawn and choices(tab) == july_choices
+  }
+}
+
+test "another tab's change of nights keeps the choices, and whoever was left out" {
+  set_time_limit(120s)
+  tab = open_plan(roof_file)
+  other = open_tab("/")
+  choose_july(tab)
+  _ = search(tab)
+  tab.click(di)
+  expect booked(tab) == ["Cy"]
+  give_ada(other, "3")
+  expect outcome(tab) == withdrawn and choices(tab) == ("2026-07-01", "2026-07-31", false, true)
+  for button in ["Undo the last change", "Redo"] {
+    other.click(button)
+    expect choices(tab) == ("2026-07-01", "2026-07-31", false, true)
+  }
+}
+
+test "a file that differs only in someone's nights is another year, in every tab and through Undo" {
+  set_time_limit(120s)
+  (was, now) = each(("07-02,4", "07-02,5"), ("07-07,7", "07-07,6"))
+  tab = open_plan(roof_file)
+  other = open_tab("/")
+  choose_july(tab)
+  drop_file(other, roof_file.replace(was, now))
+  other.click("Replace")
+  expect choices(tab) == usual_choices
+
+  other.click("Plan")
+  for button in ["Undo the last change", "Redo"] {
+    choose_july(tab)
+    choose_july(other)
+    other.click(button)
+    expect choices(tab) == usual_choices and choices(other) == usual_choices
+  }
+}
+
+test "another tab's file is compared with the nights on show, and not those that the year came with" {
+  set_time_limit(120s)
+  (nights, expected) = each(("5", july_choices), ("4", usual_choices))
+  tab = open_plan(roof_file)
+  other = open_tab("/")
+  choose_july(tab)
+  give_ada(tab, "5")
+  drop_file(other, roof_file.replace("07-02,4", "07-02,{nights}"))
+  other.click("Replace")
+  expect choices(tab) == expected
+}
+
+test "a year that was saved with no edition opens, and is told apart by its guests" {
+  tab = open_tab("/")
+  tab.click("Plan")
+  choose_july(tab)
+  saved = json.encode(sample_books())
+  expect saved.contains(`,"edition":0`)
+  tab.store(:local, "books", saved.replace(`,"edition":0`, ""))
+  expect money(tab) == "€525" and choices(tab) == usual_choices
 }
 
 test "an inquiry that arrives outside the period is neither booked nor listed" {

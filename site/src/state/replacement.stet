@@ -23,7 +23,7 @@ task withdraw_question {
 // Returns false if it has to ask. The untouched first year can always be had again, so it just
 // goes.
 pub fn offer(incoming: Books, message: Str) -> Bool {
-  if ledger.books != ledger.first_year() {
+  if (Books { ..ledger.books, edition: 0 }) != ledger.first_year() {
     @question = Question { outgoing: ledger.books, incoming, message }
     return false
   }
@@ -44,7 +44,7 @@ pub fn cancel() { @question = none }
 
 fn replace_year(books: Books, message: Str) {
   selection.clear()
-  ledger.replace_books(books, message)
+  ledger.replace_books(ledger.books.replaced_by(books), message)
   planner.reset()
   focus.clear_filter()
   focus.show_worst_month()

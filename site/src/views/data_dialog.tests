@@ -149,6 +149,14 @@ test "the first year goes without a question, even if it was changed and changed
   expect (money(tab) == "€28,720") == (way == "Start over")
 }
 
+test "the first year goes without a question after starting over too" {
+  tab = open_fresh(my_file())
+  ask_by(tab, "Start over")
+  tab.click("Replace")
+  ask_by(tab, "file")
+  expect not is_asking(tab) and money(tab) == "€0"
+}
+
 test "downloading first leaves the question open, and the download is a whole backup" {
   tab = open_fresh(my_file())
   tab.type("Summer minimum", "2 nights")
