@@ -141,8 +141,13 @@ The brief leaves these open, so they're the owner's decisions or this page's own
   and sources and no chosen room. Just those leave the refused list.
 - A plan's list has each of its moves and bookings, and nothing else, in order of arrival. Beside it
   are just those inquiries that arrive in the period, were judged to fit, and aren't in the plan.
+- Changing a stay's nights gives it just that many, from the same arrival, and changes nothing else in
+  the year. A number is refused just when it's under 1, runs past 31 December, or would add a night on
+  which the room is sold or closed. Reading the number that's typed is only tested.
 - Whatever a button saves is the shuffle or the plan that's on show, or else changes only the minimum
-  stays. The exceptions are Undo, Redo and the Data dialog, and nothing else can write the books.
+  stays, or only the departure of the stay that's being asked about, in the very year that the
+  question was opened on. The exceptions are Undo, Redo and the Data dialog, and nothing else can
+  write the books.
 - A swap has at most six moves, and a gap is blamed on room assignment just when one was found.
 - A source is blamed only for a gap of one night whose next night is taken, and only for an agency's
   or a tour operator's booking in that room.
@@ -197,7 +202,10 @@ one can still lose its change.
 - Reading and writing CSV: that a file is taken whole or not at all, and that a download opens as the
   same year with the same minimums. Dates are tried on every day of the year in each form, and
   compared with a slow model on 3,000 small files.
-- That the question closes when the year changes, and what it says.
+- That changing a stay's nights gives the same year as a file with that number, and is refused just
+  when that file is, on 2,000 small calendars. Also that a row's button asks about its own stay, and
+  that the same number is no step of Undo.
+- That either question closes when the year changes, and what it says.
 - The made-up years, that a change does get saved, and undo.
 - Everything that's drawn. Page tests read the figures, lists, blocks and arrows back from
   fortnights that were worked out by hand.

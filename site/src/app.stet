@@ -18,19 +18,18 @@ import ./views/minimums { MinimumStays }
 import ./views/nights_dialog { AskForNights }
 import ./views/room_calendar { RoomCalendar }
 
-// Whatever any button saves is the shuffle that's on show, or else changes only the minimum stays,
-// or only the departure of the stay that's being asked about, in the very year that it was asked
-// of.
+// Whatever any button saves changes only the minimum stays, or only the departure of the stay
+// that's being asked about in this very year, or else is the shuffle that's on show.
 claim before ledger.save_change(next, _) {
   next == Books { ..ledger.books, minimums: next.minimums }
-    or (selection.proposal == next
-      and next.minimums == ledger.books.minimums
-      and keeps_guests(ledger.books.calendar, next.calendar)
-      and makes_moves(ledger.books.calendar, selection.moves, next.calendar))
     or (departure.question is some(asked)
       and asked.books == ledger.books
       and next == Books { ..ledger.books, calendar: next.calendar }
       and moves_only_departure(ledger.books.calendar, asked.position, next.calendar))
+    or (selection.proposal == next
+      and next.minimums == ledger.books.minimums
+      and keeps_guests(ledger.books.calendar, next.calendar)
+      and makes_moves(ledger.books.calendar, selection.moves, next.calendar))
 }
 
 claim never uses departure.save except [AskForNights]
