@@ -50,8 +50,8 @@ pub view StayList() {
     .filter(row => focus.filter.allows(:room_type(row.room.room_type)))
   live columns = [
     column("arrival", "Stay", also_shows: ["name", "room"]),
-    column("source", "Source", width: 108),
-    data_table.actions_column("Change nights", width: 76),
+    column("source", "Source", width: 84, cell_class: "wrap"),
+    data_table.actions_column("Change nights", width: 68),
   ]
   live table = data_table.table(
     @rows,
