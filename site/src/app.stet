@@ -41,9 +41,10 @@ claim never uses Storage.set except [ledger.replace_books, ledger.undo, ledger.r
 // Any year but the untouched first one is replaced only on a yes to a question about that very
 // year.
 claim before replacement.replace_year(next, _) {
-  Books { ..ledger.books, edition: 0 } == ledger.first_year() or any replacement.take_question() returned some(asked) {
-    asked.outgoing == ledger.books and asked.incoming == next
-  }
+  Books { ..ledger.books, edition: 0 } == ledger.first_year()
+    or any replacement.take_question() returned some(asked) {
+      asked.outgoing == ledger.books and asked.incoming == next
+    }
 }
 
 claim never uses ledger.replace_books except [ledger.save_change, replacement.replace_year]

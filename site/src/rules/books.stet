@@ -52,7 +52,10 @@ pub fn Books.replaced_by(self, incoming: Books) -> Books {
   claim result == Books { ..incoming, edition: result.edition }
   claim (result.edition == @edition) == (incoming.roster() == @roster())
 
-  Books { ..incoming, edition: if incoming.roster() == @roster() { @edition } else { @edition + 1 } }
+  Books {
+    ..incoming,
+    edition: if incoming.roster() == @roster() { @edition } else { @edition + 1 },
+  }
 }
 
 // Carries out a plan for the refused inquiry at this position. It returns none if the plan doesn't
