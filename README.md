@@ -124,45 +124,46 @@ The brief leaves these open, so they're the owner's decisions or this page's own
 - No room is ever double-booked, sold while it's closed, or closed twice on one night. Saved data is
   checked for this as it's read.
 - Every room-night is exactly one of sold, closed, stranded or open for sale, as defined above. No
-  night that a guest could have booked is called stranded. The calendar's counts take each
-  room-night that they're given once, under its own state.
-- Each stranded room-night is in just one gap, and no other night is in any. The money is summed from
-  a list that has each of those nights once, under its gap's cause and source, and that comes to the
-  same as the gaps' worths. A chart with none of its bars picked adds up to the money in view.
-- Each refused inquiry is judged on the books' own calendar and minimums. It's called too short just
-  when it's under the minimum. If it's long enough, it's called full just when some night had no room
-  of its type, and all such nights are listed. If it's long enough and a room of its type is free
-  for the whole stay, it fits without moving anyone.
-- Booking an inquiry in, or making a swap, makes the listed moves and no others, and keeps the
-  minimum stays. A booking adds that guest on the dates that they asked for, and takes just that
-  inquiry off the list.
-- Keeping a plan makes its moves and no others, and keeps the minimum stays. It adds its inquiries as
-  the latest bookings, each once, in order of arrival and then in their old order, with their dates
-  and sources and no chosen room. Just those leave the refused list.
-- A plan's list has each of its moves and bookings, and nothing else, in order of arrival. Beside it
-  are just those inquiries that arrive in the period, were judged to fit, and aren't in the plan.
+  night that a guest could have booked is called stranded. The calendar's totals count each
+  room-night once, under its own state.
+- Each stranded room-night is in just one gap, and no other night is in any. The stranded money counts
+  each of those nights once, under its gap's cause and source, and equals the gaps' worths added up.
+  A chart with none of its bars picked adds up to the money in view. How that's split among its bars
+  is only tested.
+- A refused inquiry is "Too short" just when it's under the minimum. One that's long enough is "Full"
+  just when some night had no room of its type, and all such nights are found. If it's long enough
+  and a room of its type is free for the whole stay, it fits without moving anyone.
+- Booking an inquiry in, making a swap or keeping a plan makes the listed moves and no others, and
+  doesn't change any season's minimum.
+  - Each inquiry that's booked becomes one stay, with the dates and source that it had, and no chosen
+    room. Just those inquiries leave the refused list.
+  - A plan's inquiries become the latest bookings, in order of arrival and then in their old order.
+- A plan's list has each of its moves and bookings, and nothing else, in order of arrival. "Would fit
+  alone, but not booked" has just the inquiries that arrive in the period, were judged to fit, and
+  aren't in the plan.
 - Changing a stay's nights gives it just that many, from the same arrival, and changes nothing else in
   the year. A number is refused just when it's under 1, runs past 31 December, or would add a night on
-  which the room is sold or closed. Reading the number that's typed is only tested.
-- Whatever a button saves is the shuffle or the plan that's on show, or else changes only the minimum
-  stays, or only the departure of the stay that's being asked about, in the very year that the
-  question was opened on. The exceptions are Undo, Redo and the Data dialog, and nothing else can
-  write the books.
-- A swap has at most six moves, and a gap is blamed on room assignment just when one was found.
+  which the room is sold or closed. That this rule gets the number you typed is only tested.
+- Apart from Undo, Redo and the Data dialog, the page can save only three kinds of change:
+  - the shuffle or the plan that's on show;
+  - other minimum stays;
+  - another departure for the stay that "Change nights" is asking about, if the year is still as it
+    was when the question opened.
+- A swap has at most six moves, and a gap is blamed on room assignment just when a swap was found.
 - A source is blamed only for a gap of one night whose next night is taken, and only for an agency's
-  or a tour operator's booking in that room.
+  or a tour operator's booking in that room. That it's the booking beside the gap is only tested.
 - Nothing is saved unless the check for another tab's work has passed. That check is only tested.
-- The Data dialog replaces any year but the untouched first one only on an answer from the question,
-  and only if that question was about the very year on show. That "Replace" is the one button that
-  gives this answer is only tested.
-- If a file's dates are all real in one order of day and month, none is taken for any other date, and
-  one is refused only if they're all real in the other order too and it would differ. The first date
-  that's real in only one order settles it. Reading a cell's numbers, and gathering the file's dates
-  for this rule, are only tested.
+- The Data dialog replaces a year only after you've answered "Replace this year?" about that very
+  year, unless it's the untouched first one. That only the "Replace" button counts as a yes is only
+  tested.
+- If a file keeps to one order of day and month, none of its dates is read in the other. Such a file
+  is refused over the order only if all of its dates are real both ways, and one of them would
+  differ. The first date that's real in only one order settles it. Reading a cell's numbers, and
+  gathering the file's dates for this rule, are only tested.
 
-**Checked on every call.** The searches aren't proved. Each shuffle or plan that they find goes
-through a check before it's shown, and it's that check that's proved. When they find none, nothing
-checks that.
+**Checked on every call.** The searches for shuffles and plans aren't proved. Whatever they find is
+checked before it's shown, and it's that check that's proved. When they find nothing, there's no
+check that they missed nothing.
 
 - A proposed shuffle never splits a stay, changes its dates or its type of room, double-books a room,
   or moves a guest who chose their room.
@@ -171,17 +172,18 @@ checks that.
   gave those up.
 - A swap leaves none of its gap's nights stranded in that room. The number in "left N fewer nights
   stranded" is right for the whole house, and is at least the gap's length.
-- A plan keeps those same promises to every guest, and moves or books nobody who arrives outside the
+- A plan keeps a shuffle's promises to every guest, and moves or books nobody who arrives outside the
   period. It books an inquiry only whole, in its type of room, and if it meets its minimum and isn't
   left out. Which inquiries the unticked boxes stand for is only tested.
-- A plan is never worse than doing nothing. One that books nobody moves guests only if gaps are to be
-  closed, and less money is then stranded.
+- A plan is never worse than doing nothing: it wins a booking, strands less money, or changes nothing.
+  Without "Also close gaps", a plan that books nobody moves nobody. This check adds up the stranded
+  money for itself, and that sum isn't proved to match the one on show.
 
-**Where the proofs stop.** They take each night's season, minimum and price from the same functions
-as the code does. They don't say which books and filters a view passes to the rules, or what it draws
-from the answers. The claims about what's saved rest on Stet's model of a page, which is
-experimental. Browsers don't lock their storage, so of two tabs that save within a few milliseconds,
-one can still lose its change.
+**Where the proofs stop.** They take each night's season, minimum and price from the code, so they
+wouldn't notice a wrong one. They cover the rules, but not which year, filters and choices the page
+hands to a rule, or how it shows the answer. Those about saving rest on Stet's model of a page, which
+is experimental. Browsers don't lock their storage, so of two tabs that save within a few
+milliseconds, one can still lose its change, with no message.
 
 **Only tested:**
 
