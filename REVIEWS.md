@@ -59,3 +59,70 @@ I saw each of these. None breaks a written rule.
 - **Unticking an inquiry sends the plan's list back to its top,** and takes the focus out of it. The
   first year's list has 126 steps.
 - **On a 320-pixel touch screen,** "Show the biggest missed booking" sticks 10 pixels out of its panel.
+
+## 9 January 2027, of 4406151
+
+The code is the same as above, so I looked elsewhere, and didn't try those two bugs again. I found
+one bug that loses saved work, though only after a save has failed, and one tiny one. I found no
+wrong verdict, plan or drawing, and no panic.
+
+**Tried,** on the built site in Chromium:
+
+- Storage that's full, blocked, cleared by another tab, cut short, double-booked or from an older
+  version. Also Back and a reload after another tab's change.
+- 150 small years at the edges of the seasons and of the year, with mixed minimums and periods. All
+  600 verdicts and 150 plans matched a separate model that tries every arrangement.
+- The first year's 15 shuffles and 52 swaps: the arrows matched the listed moves, and "After" matched
+  what was kept. In six made-up years, following plan.csv by hand gave the year that was kept.
+- Sorting each column, scrolling each list to its end, searching for accented and non-Latin names,
+  and Tab and Escape in the lists and dialogs.
+- 23 files as other programs write them, with spare columns, blank rows, other encodings and line
+  ends, or the same year twice. Each was read rightly or refused with a message.
+- Four time zones and locales, no network, 25 searches in a row, a change during a search, identical
+  inquiries, dark mode, and long names on a phone.
+- README.md's limits. The first year's stays with 1,000 inquiries got a plan within a second, in nine
+  mixes of lengths and minimums. So did five days with 1,000. A packed year with 1,000 loaded in
+  six seconds.
+
+### Bugs
+
+1. **After a failed save, a tab erases what another tab has saved since, with no message.**
+   - Input: in a fresh browser, fill the site's storage from the console, as another page at the same
+     address could:
+
+         for (let s = "x".repeat(1 << 20), i = 0; s; )
+           try { localStorage["f" + i++] = s } catch { s = s.slice(0, s.length >> 1) }
+
+     Set summer's minimum to 2. The page rightly says "Your changes couldn't be saved on this
+     device". Make space with `localStorage.removeItem("f0")`. In a second tab, open TICKET.md's pair
+     file, which is saved and shows €380. A few seconds later, set winter's minimum to 3 in the first.
+   - Right answer: the pair file is still saved. README.md says "A change that would erase another
+     tab's unseen work does nothing, and says so", and excepts only saves a few milliseconds apart.
+   - What it did: the first tab never showed the file, and saved its own year over it. Both tabs show
+     €21,055, also after a reload, and the second tab's Undo is disabled, so the file's year is gone.
+   - Undo does it too, while the storage is still full. Two tabs show the pair file. Fill the storage
+     and "Start over" in the first, which can't be saved. Give Ada 5 nights in the second, which is
+     saved. Undo in the first puts her back to 4 in both, with no message.
+2. **"Start over" doesn't replace a saved year that can't be read.**
+   - Input: set `localStorage.books = "{"`, reload, and press "Data" and "Start over".
+   - Right answer: the first year is saved and the warning goes. The warning says "Any change that you
+     make will take the saved one's place", and "Start over" is the plain way to ask for that.
+   - What it did: it said "The first year is back as it was", but saved nothing. The warning stayed,
+     and came back after a reload. Changing a minimum does clear it.
+
+### For the owner to decide
+
+I saw each of these.
+
+- **README.md's €13,880 depends on the order of the swaps,** which it doesn't give. Always making the
+  top one in the Gaps tab, under "Room assignments", takes 52 swaps and frees €13,765.
+- **An unticked inquiry can come back ticked.** Untick Di, book her by hand, untick Eve, and Undo the
+  booking. Di is no longer under "Left out", and the next plan books her. If Eve isn't unticked in
+  between, Di stays left out.
+- **A file in Windows-1252 with one accented name is refused** as not "UTF-8 text". Excel's plain
+  "CSV" often is one, and the message doesn't say to save it as "CSV UTF-8".
+- **Picking a stay doesn't mark it on the calendar,** and a long one is shown by its middle. A stay of
+  60 nights is then a bar with no name, arrival or departure in sight.
+- **A long name widens the page on a phone.** On a 375-pixel screen, selecting an inquiry from "Mr and
+  Mrs Featherstonehaugh and family" makes it 417 pixels wide, and one from
+  "anna.vandenberghe@example.com" 481.
