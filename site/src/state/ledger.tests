@@ -1,7 +1,9 @@
 import json
-import test_tabs { BrowserTab, css, open_tab, role }
+import test_tabs { BrowserTab, css, open_tab, role, wait }
 import ../rules/inquiries { Inquiry }
 import ../sample { drawn, open_books, open_sample, sample_books, select }
+import ../views/nights_dialog { change_nights, pair_file }
+import ../views/plan_tab { drop_file }
 
 with test_tabs
 
@@ -141,6 +143,67 @@ test "changes that can't be saved still add up, and can be undone" {
   expect money(tab) == "€955" and tab.has_text(role(:alert), "couldn't be saved")
   tab.click("Undo the last change")
   expect money(tab) == "€445"
+}
+
+test "unsaved changes are saved with the next change that fits" {
+  set_time_limit(120s)
+  tab = open_tab("/")
+  tab.set_storage_full(true)
+  tab.type("Summer minimum", "2 nights")
+  tab.type("Winter minimum", "3 nights")
+  expect money(tab) == "€21,055"
+  tab.click("Undo the last change")
+  expect money(tab) == "€17,275"
+  tab.set_storage_full(false)
+  tab.type("Winter minimum", "3 nights")
+  tab.reload()
+  expect money(tab) == "€21,055"
+}
+
+const unsaved = "Your changes couldn't be saved on this device."
+const gone = "Another tab has saved the books, so this tab's unsaved changes are gone."
+
+fn says(tab: BrowserTab, message: Str) -> Bool { tab.has_text(css("body"), message) }
+
+test "a file that another tab opens wins over a change that couldn't be saved" {
+  set_time_limit(120s)
+  first = open_tab("/")
+  first.set_storage_full(true)
+  first.type("Summer minimum", "2 nights")
+  expect money(first) == "€17,275" and says(first, unsaved)
+  first.set_storage_full(false)
+  second = open_tab("/")
+  drop_file(second, pair_file)
+
+  // The message has to wait for me to come back from the other tab.
+  wait(1m)
+  first.type("Winter minimum", "3 nights")
+  expect money(second) == "€380" and says(first, gone) and not says(first, unsaved)
+  for tab in [first, second] {
+    expect money(tab) == "€380" and tab.texts(css(".stay")) == ["Ada", "Ben"]
+    tab.reload()
+    expect money(tab) == "€380" and tab.texts(css(".stay")) == ["Ada", "Ben"]
+  }
+}
+
+test "undoing a change that couldn't be saved doesn't erase another tab's work" {
+  set_time_limit(120s)
+  first = open_tab("/")
+  drop_file(first, pair_file)
+  second = open_tab("/")
+  first.set_storage_full(true)
+  for button in ["Data", "Start over", "Replace"] { first.click(button) }
+
+  expect money(first) == "€28,720" and says(first, unsaved)
+  first.set_storage_full(false)
+  second.click("Stays")
+  change_nights(second, "Ada", "5")
+  expect first.is_disabled("Undo the last change") and not first.is_visible("Undo")
+  for tab in [first, second] {
+    expect money(tab) == "€190"
+    tab.reload()
+    expect money(tab) == "€190"
+  }
 }
 
 const unreadable = "The year that was saved in this browser can't be read"

@@ -4,7 +4,7 @@ import ./plan_tab { drop_file }
 with test_tabs
 
 // This strands 380 euros, on 14 and 15 July.
-const pair_file = """
+pub const pair_file = """
   stay,Ada,hayloft,2026-07-10,4,phone,yes
   stay,Ben,hayloft,2026-07-16,4,agency,yes
   """
