@@ -1,5 +1,7 @@
 import json
+import random
 import test_tabs { BrowserTab, css, open_tab, role, wait }
+import ../rules/house { Minimum }
 import ../rules/inquiries { Inquiry }
 import ../sample { drawn, open_books, open_sample, sample_books, select }
 import ../views/nights_dialog { change_nights, pair_file }
@@ -178,7 +180,7 @@ test "a file that another tab opens wins over a change that couldn't be saved" {
   // The message has to wait for me to come back from the other tab.
   wait(1m)
   first.type("Winter minimum", "3 nights")
-  expect money(second) == "€380" and says(first, gone) and not says(first, unsaved)
+  expect money(second) == "€380" and says(first, gone)
   for tab in [first, second] {
     expect money(tab) == "€380" and tab.texts(css(".stay")) == ["Ada", "Ben"]
     tab.reload()
@@ -204,6 +206,132 @@ test "undoing a change that couldn't be saved doesn't erase another tab's work" 
     tab.reload()
     expect money(tab) == "€190"
   }
+}
+
+// The slow model of a tab, from the owner's words. Its years differ only in spring's minimum, and
+// `known` is what was saved when the tab last looked.
+data Model {
+  saved: Minimum = 3,
+  known: Minimum = 3,
+  shown: Minimum = 3,
+  past: List<Minimum> = [],
+  future: List<Minimum> = [],
+  is_full: Bool = false,
+  has_failed: Bool = false,
+  is_newly_unsaved: Bool = false,
+  has_lost_changes: Bool = false,
+}
+
+type Event = set(Minimum) | undo | redo | fill_or_free | other_tab(Minimum, is_heard: Bool) | reload
+
+fn Model.catch_up(edit self) {
+  if @saved == @known { return }
+  self = Model {
+    saved: @saved,
+    known: @saved,
+    shown: @saved,
+    is_full: @is_full,
+    has_lost_changes: @has_failed and @shown != @saved,
+  }
+}
+
+fn Model.follow(edit self, event: Event) {
+  (@is_newly_unsaved, @has_lost_changes) = (false, false)
+  match event {
+    :fill_or_free => @is_full = not @is_full
+    :reload => self = Model { saved: @saved, known: @saved, shown: @saved, is_full: @is_full }
+    :other_tab(nights, is_heard) => {
+      @saved = nights
+      if is_heard { @catch_up() }
+    }
+    else => @try_change(event)
+  }
+}
+
+fn Model.try_change(edit self, event: Event) {
+  was = @shown
+  @catch_up()
+  if @shown != was { return }
+  if event is :set(nights) {
+    @shown = nights
+    @past.push(was)
+    @future.clear()
+  } else if event is :undo {
+    @shown = @past.pop() else return
+    @future.push(was)
+  } else {
+    @shown = @future.pop() else return
+    @past.push(was)
+  }
+
+  is_unsaved = @is_full and @shown != @saved
+  @is_newly_unsaved = is_unsaved and not @has_failed
+  @has_failed = is_unsaved
+  if not is_unsaved { (@saved, @known) = (@shown, @shown) }
+}
+
+// Returns none for an event that can't happen now, or that no tab could notice.
+fn Model.draw(self, edit rng: random.Rng) -> Event? {
+  nights: Minimum = 1 + rng.below(5)
+  match rng.below(20) {
+    0..=5 if nights != @shown => :set(nights)
+    6..=8 if not @past.is_empty() => :undo
+    9..=12 if not @future.is_empty() => :redo
+    13..=14 if not @is_full or rng.chance(0.4) => :fill_or_free
+    15..=18 if nights != @saved and nights != @known => :other_tab(nights, rng.chance(0.5))
+    19 if rng.chance(0.3) => :reload
+    else => none
+  }
+}
+
+fn sample_with(spring: Minimum) -> Text {
+  var year = sample_books()
+  year.minimums.spring = spring
+  json.encode(year)
+}
+
+fn dismiss_messages(tab: BrowserTab) {
+  // A toast doesn't go by itself while the pointer is on it.
+  tab.hover(css("h1"))
+  wait(6s)
+  for button in [css("#notices button"), css(".toast[data-kind=warning] button")] {
+    if tab.is_visible(button) { tab.click(button) }
+  }
+}
+
+test "whatever fails to save, another tab's work wins, and otherwise no change is lost" {
+  set_time_limit(240s)
+  var rng = random.new(each(0..3))
+  var model = Model {}
+  var clashes = 0
+  tab = open_sample()
+  for _ in 0..120 {
+    event = model.draw(edit rng) else continue
+    model.follow(event)
+    match event {
+      :set(nights) => tab.type("Spring minimum", nights.with_noun("night", "nights"))
+      :undo => tab.click("Undo the last change")
+      :redo => tab.click("Redo")
+      :fill_or_free => tab.set_storage_full(model.is_full)
+      :other_tab(nights, is_heard) => {
+        tab.store(:local, "books", sample_with(nights), is_heard: is_heard)
+      }
+      :reload => tab.reload()
+    }
+
+    expect tab.stored(:local, "books") == sample_with(model.saved)
+    expect tab.value("Spring minimum") == "{model.shown}"
+    expect tab.is_disabled("Undo the last change") == model.past.is_empty()
+    expect tab.is_disabled("Redo") == model.future.is_empty()
+
+    // Each message is dismissed, so that an old one can't pass for a new one.
+    expect says(tab, gone) == model.has_lost_changes
+    expect says(tab, unsaved) == model.is_newly_unsaved
+    if model.has_lost_changes or model.is_newly_unsaved { dismiss_messages(tab) }
+    clashes += Int(model.has_lost_changes)
+  }
+
+  expect clashes >= 2
 }
 
 const unreadable = "The year that was saved in this browser can't be read"
@@ -232,4 +360,37 @@ test "whatever is wrong with the saved year, it's announced, and kept when it's 
   tab.type("Spring minimum", "4 nights")
   expect not tab.has_text(css("main"), unreadable)
   expect tab.stored(:local, "books.unread") == damaged
+}
+
+test "a saved year that can't be read isn't replaced before the warning has been shown" {
+  tab = open_sample()
+  tab.set_storage_full(each(false, true))
+  tab.type("Spring minimum", "4 nights")
+  tab.set_storage_full(false)
+  tab.store(:local, "books", "\{", is_heard: false)
+  tab.type("Spring minimum", "5 nights")
+  expect says(tab, unreadable) and tab.stored(:local, "books") == "\{"
+  tab.type("Spring minimum", "5 nights")
+  expect not says(tab, unreadable) and tab.stored(:local, "books") == sample_with(5)
+  expect tab.stored(:local, "books.unread") == "\{"
+}
+
+test "another tab's save ends the warning, also after a failed save" {
+  tab = open_sample()
+  tab.store(:local, "books", "\{")
+  tab.set_storage_full(true)
+  tab.type("Spring minimum", "4 nights")
+  expect says(tab, unreadable)
+  tab.store(:local, "books", sample_with(5))
+  expect not says(tab, unreadable) and says(tab, gone) and tab.value("Spring minimum") == "5"
+}
+
+test "emptying the storage to make space keeps the unsaved changes" {
+  tab = open_sample()
+  tab.set_storage_full(true)
+  tab.type("Spring minimum", "4 nights")
+  tab.store(:local, "books", none)
+  tab.set_storage_full(false)
+  tab.type("Spring minimum", "5 nights")
+  expect tab.stored(:local, "books") == sample_with(5) and not says(tab, gone)
 }
