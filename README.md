@@ -116,6 +116,11 @@ The brief leaves these open, so they're the owner's decisions or this page's own
 - **Saving.** A change that would erase another tab's unseen work does nothing, and says so. If
   the saved year can't be read, the page says so and shows the first one. The next change replaces
   it, and keeps its text in the browser's storage, under "books.unread".
+  - If a change can't be saved, the page says so. Unsaved changes add up, can be undone, and are saved
+    with the next change that fits, even if the storage was emptied to make space.
+  - **What another tab saves wins over unsaved changes.** The tab shows it as soon as it hears, and at
+    the latest when you try a change, Undo or Redo. It says that its own changes are gone, until you
+    dismiss that. If it can't read what was saved, it warns of that and keeps its changes.
 
 ## The rules that it keeps
 
@@ -208,7 +213,10 @@ milliseconds, one can still lose its change, with no message.
   when that file is, on 2,000 small calendars. Also that a row's button asks about its own stay, and
   that the same number is no step of Undo.
 - That either question closes when the year changes, and what it says.
-- The made-up years, that a change does get saved, and undo.
+- That no tab saves over work that it hasn't shown, even after a failed save, and that no other
+  change is lost. Saving, Undo and Redo are compared with a slow model, on drawn steps in which the
+  storage fills up and another tab saves.
+- The made-up years.
 - Everything that's drawn. Page tests read the figures, lists, blocks and arrows back from
   fortnights that were worked out by hand.
 
@@ -217,7 +225,8 @@ milliseconds, one can still lose its change, with no message.
 In site/src, rules/ has the plain functions and their claims, state/ has the vars, and views/ draws
 them. Start with rules/calendar.stet, rules/nights.stet and rules/search.stet, and for plans with
 rules/planning.stet. The claims about what the page may save are in app.stet, and the slow models are
-in rules/search.tests, rules/plan_search.tests, rules/survey.tests and rules/arrivals.tests.
+in rules/search.tests, rules/plan_search.tests, rules/survey.tests, rules/arrivals.tests and
+state/ledger.tests.
 
 It uses Stet's look, data table, tabs, dialog, toasts, tooltips, uploads, icons and undo. It leaves
 extra/zoomable, since the calendar scrolls one way under fixed room names and its text shouldn't

@@ -1,4 +1,5 @@
 // The books, which are saved in the browser, and all that follows from them.
+import json
 import storage
 import extra/undo
 import widgets/toasts
@@ -15,8 +16,15 @@ var history = undo.History<Books>.new(max_steps: 100)
 // Undo would erase another tab's work, so a change from outside ends the history.
 live store = storage.slot("books", first_year(), on.outside_change: forget_history())
 
-pub live books = @store.value
-pub live is_unreadable = @store.is_unreadable
+// From a failed save until one works, the slot holds on to the unsaved books and ignores other
+// tabs, so this file watches them itself. `seen_text` is what was saved when it last looked, and
+// `their_books` is another tab's work, while that stands in for the slot's.
+var seen_text: Text? = none
+var their_books: Books? = none
+live other_tabs = storage.watch("books", on.outside_change: look_past_failed_save())
+
+pub live books = @their_books else @store.value
+pub live is_unreadable = if @store.has_failed { seen_books() is none } else { @store.is_unreadable }
 pub live findings = Survey.of(@books.calendar, @books.minimums)
 pub live losses = @findings.losses()
 pub live refusals = @books.refusals()
@@ -37,31 +45,70 @@ fn save_change(next: Books, message: Str) { replace_books(next, message) }
 pub fn replace_books(next: Books, message: Str) {
   if not is_up_to_date() { return }
   @history.record(@books)
-  @store.set(next)
+  save(next)
   offer_undo(message)
 }
 
 pub fn undo() {
   if not is_up_to_date() { return }
   var restored = copy @books
-  if @history.undo(edit restored) { @store.set(restored) }
+  if @history.undo(edit restored) { save(restored) }
   offer_undo.stop()
 }
 
 pub fn redo() {
   if not is_up_to_date() { return }
   var restored = copy @books
-  if @history.redo(edit restored) { @store.set(restored) }
+  if @history.redo(edit restored) { save(restored) }
+}
+
+fn save(next: Books) {
+  @store.set(next)
+
+  // The slot only tells of the first failure in a row, but after catching up this one is news.
+  if @store.has_failed and @their_books is not none {
+    toasts.show("Your changes couldn't be saved on this device.", kind: :error)
+  }
+
+  @their_books = none
+  @seen_text = Storage.get(:local, "books")
 }
 
 // Catches up with any other tab, whose news may not have come yet. If that changes the books, what
 // was asked for was meant for other books, and saving it would erase that tab's work.
 fn is_up_to_date() -> Bool {
-  shown = copy @books
+  shown = (copy @books, @is_unreadable)
   @store.read_again()
-  if @books == shown { return true }
+  look_past_failed_save()
+  if (@books, @is_unreadable) == shown { return true }
   toasts.show("Another tab has just changed the books, so nothing was done here.", kind: :warning)
   false
+}
+
+// After a failed save, puts what another tab has saved since in the place of this tab's books.
+fn look_past_failed_save() {
+  if not @store.has_failed { return }
+  latest = Storage.get(:local, "books")
+  if latest == @seen_text { return }
+  has_unsaved = seen_books() != @books
+  @seen_text = latest
+
+  // Emptying the storage saves nothing, and may be how space was made for the unsaved changes.
+  if latest is none and has_unsaved { return }
+  saved = seen_books() else return
+  if has_unsaved and saved != @books {
+    // This stays up, since whoever made those changes is now looking at the other tab.
+    message = "Another tab has saved the books, so this tab's unsaved changes are gone."
+    toasts.show(message, kind: :warning, duration: 0s)
+  }
+
+  @their_books = saved
+  forget_history()
+}
+
+// Returns none if they can't be read.
+fn seen_books() -> Books? {
+  if @seen_text is some(text) { json.try_decode<Books>(text) } else { first_year() }
 }
 
 // Only the latest change has a toast, so its button never undoes a different one.
