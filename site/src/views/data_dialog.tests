@@ -124,6 +124,14 @@ test "my year outlasts Cancel and a reload, and Undo brings it back after Replac
   expect money(tab) == "€260"
 }
 
+test "the question names all three things that end Undo" {
+  tab = open_sample()
+  ask_by(tab, "Start over")
+  expect tab.texts(css("#at-stake")) == [
+    "Its 9 stays and 3 refused inquiries would go. Undo can bring them back, but not after a reload, a change in another tab, or 100 more changes.",
+  ]
+}
+
 test "every way of replacing the year asks, and Escape or Enter then changes nothing" {
   (way, key) = each(("Make up another year", "enter"), ("Start over", "escape"), ("file", "escape"))
   tab = open_sample()
