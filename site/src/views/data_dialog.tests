@@ -1,6 +1,7 @@
 import json
-import test_tabs { BrowserTab, css, open_tab, role }
+import test_tabs { BrowserTab, css, open_tab, role, wait }
 import ../sample { drawn, open_sample, sample_books, select }
+import ./nights_dialog { pair_file }
 
 with test_tabs
 
@@ -130,6 +131,48 @@ test "the question names all three things that end Undo" {
   expect tab.texts(css("#at-stake")) == [
     "Its 9 stays and 3 refused inquiries would go. Undo can bring them back, but not after a reload, a change in another tab, or 100 more changes.",
   ]
+}
+
+fn make_changes(tab: BrowserTab, count: Int) {
+  for i in 0..count { tab.type("Winter minimum", "{3 + i % 2} nights") }
+}
+
+test "Undo brings a replaced year back, except after something that the question names" {
+  set_time_limit(300s)
+  event = each(
+    "a reload",
+    "a change in another tab",
+    "100 more changes",
+    "99 more changes",
+    "a look in another tab",
+    "an hour",
+    "a failed save",
+  )
+
+  tab = open_fresh(header + pair_file)
+  ask_by(tab, "Start over")
+  is_named = tab.has_text(css("#at-stake"), event)
+  tab.click("Replace")
+  match event {
+    "a reload" => tab.reload()
+    "a change in another tab" => make_changes(open_tab("/"), 1)
+    "100 more changes" => make_changes(tab, 100)
+    "99 more changes" => make_changes(tab, 99)
+    "a look in another tab" => open_tab("/").click("Stays")
+    "an hour" => wait(1h)
+    else => {
+      tab.set_storage_full(true)
+      make_changes(tab, 1)
+    }
+  }
+
+  for _ in 0..100 {
+    if money(tab) == "€380" or tab.is_disabled("Undo the last change") { break }
+    tab.click("Undo the last change")
+  }
+
+  expect (money(tab) == "€380") == not is_named
+  expect not is_named or tab.is_disabled("Undo the last change")
 }
 
 test "every way of replacing the year asks, and Escape or Enter then changes nothing" {
