@@ -90,6 +90,8 @@ The brief leaves these open, so they're the owner's decisions or this page's own
   file, unless the year on show is the first made-up one exactly as it came, minimums included.
   - The question says how many stays and refused inquiries would go. "Download it first" leaves it
     open, and Undo takes back "Replace". Escape is "Cancel", which has the focus at first.
+  - Three things end that Undo, and the question names them: a reload, a change in another tab, and
+    100 more changes.
   - If the year changes while the question is open, in another tab or by Undo, the question closes
     and nothing is replaced.
 - **A CSV file** has to use this house's rooms and year. It's taken whole or not at all, and a bad one
@@ -212,7 +214,8 @@ milliseconds, one can still lose its change, with no message.
 - That changing a stay's nights gives the same year as a file with that number, and is refused just
   when that file is, on 2,000 small calendars. Also that a row's button asks about its own stay, and
   that the same number is no step of Undo.
-- That either question closes when the year changes, and what it says.
+- That either question closes when the year changes, what it says, and that Undo lasts as long as
+  "Replace this year?" promises.
 - That no tab saves over work that it hasn't shown, even after a failed save, and that no other
   change is lost. Saving, Undo and Redo are compared with a slow model, on drawn steps in which the
   storage fills up and another tab saves.

@@ -11,7 +11,9 @@ import ../rules/survey { Survey }
 // This year was picked because it has a long shuffle to show, and a guest who blocks another.
 const first_seed = 10
 
-var history = undo.History<Books>.new(max_steps: 100)
+pub const most_undo_steps = 100
+
+var history = undo.History<Books>.new(max_steps: most_undo_steps)
 
 // Undo would erase another tab's work, so a change from outside ends the history.
 live store = storage.slot("books", first_year(), on.outside_change: forget_history())

@@ -108,7 +108,8 @@ pub view AskToReplace(outgoing: Books, on.replace) {
   >
     <h2>"Replace this year?"</h2>
     <p id="at-stake">
-      "Its {contents(outgoing)} would go. Undo can bring them back, but not after a reload."
+      "Its {contents(outgoing)} would go. Undo can bring them back, but not after a reload, a "
+      "change in another tab, or {ledger.most_undo_steps} more changes."
     </p>
     <footer>
       <button on.click={download()}><Icon name={icons.download}/>"Download it first"</button>
