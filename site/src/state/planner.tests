@@ -2,7 +2,7 @@
 import json
 import test_tabs { BrowserTab, css, open_tab }
 import ../rules/planning { crowded_summer }
-import ../sample { open_books, sample_books }
+import ../sample { open_books, sample_books, select }
 import ../views/nights_dialog { change_nights }
 import ../views/plan_tab {
   drop_file, gap_file, no_change, open_plan, outcome, roof_file, search, set_period, withdrawn,
@@ -125,6 +125,38 @@ test "an unticked inquiry stays out while others are booked, and through Undo" {
   tab.click("Undo the last change")
   _ = search(tab)
   expect booked(tab) == ["Cy"] and tab.texts(css(".left-out-list b")) == ["Di"]
+}
+
+// These never compete for a room, so a plan books all of those that are ticked.
+const three_file = """
+  refused,Di,loft,2026-07-06,4,website,
+  refused,Eve,loft,2026-08-10,4,agency,
+  refused,Flo,loft,2026-09-10,4,agency,
+  """
+
+fn left_out_names(tab: BrowserTab) -> List<Text> { tab.texts(css(".left-out-list b")) }
+
+fn book_by_hand(tab: BrowserTab, guest: Str) {
+  tab.click(css("[role=tab]", showing: "Refused inquiries"))
+  select(tab, guest)
+  tab.click("Book {guest} in")
+  tab.click("Plan")
+}
+
+test "an unticked inquiry that's booked by hand comes back unticked, whoever else was unticked" {
+  set_time_limit(120s)
+  tab = open_plan(three_file)
+  expect search(tab) == "The best plan wins €2,190, with 3 bookings and 0 moves."
+  tab.click(di)
+  book_by_hand(tab, "Di")
+  _ = search(tab)
+  tab.click("Book Eve, 10–14 Aug")
+  tab.click("Undo the last change")
+  expect left_out_names(tab) == ["Di", "Eve"]
+  expect search(tab) == "The best plan wins €670, with 1 booking and 0 moves."
+  expect booked(tab) == ["Flo"]
+  tab.click(di)
+  expect outcome(tab) == "The best plan wins €1,430, with 2 bookings and 0 moves."
 }
 
 fn choices(tab: BrowserTab) -> (Text, Text, Bool, Bool) {
