@@ -1,6 +1,7 @@
 // The ticket's cases for what a plan says, and for keeping it.
 import json
-import test_tabs { BrowserTab, css, open_tab }
+import random
+import test_tabs { BrowserTab, css, in_row, open_tab }
 import ../rules/planning { crowded_summer }
 import ../sample { open_books, sample_books, select }
 import ../views/nights_dialog { change_nights }
@@ -157,6 +158,107 @@ test "an unticked inquiry that's booked by hand comes back unticked, whoever els
   expect booked(tab) == ["Flo"]
   tab.click(di)
   expect outcome(tab) == "The best plan wins €1,430, with 2 bookings and 0 moves."
+}
+
+// The model is the ticket's words: only its own box changes whether an inquiry is unticked.
+test "whatever is booked, undone or redone, a plan books just the inquiries that are ticked" {
+  set_time_limit(240s)
+  guests: List<Text> = ["Di", "Eve", "Flo"]
+  var rng = random.new(each(0..3))
+  var is_unticked = [false; 3]
+  var is_refused = [true; 3]
+  var past = List<[Bool; 3]>(), future = List<[Bool; 3]>()
+  var ticks_with_one_away = 0
+  tab = open_plan(three_file)
+  _ = search(tab)
+  for _ in 0..70 {
+    who = rng.below(3)
+    was = is_refused
+    match rng.below(12) {
+      0..=4 if is_refused[who] => {
+        tab.click(css("input[aria-label^='Book {guests[who]},']"))
+        is_unticked[who] = not is_unticked[who]
+        ticks_with_one_away += Int([0, 1, 2].any(i => is_unticked[i] and not is_refused[i]))
+      }
+      5..=7 if is_refused[who] and (is_unticked[who] or rng.chance(0.3)) => {
+        book_by_hand(tab, guests[who])
+        is_refused[who] = false
+        past.push(was)
+        future.clear()
+      }
+      8 if tab.is_visible("Keep this plan") => {
+        tab.click("Keep this plan")
+        for i in 0..3 { is_refused[i] = was[i] and is_unticked[i] }
+
+        past.push(was)
+        future.clear()
+      }
+      9 => {
+        is_refused = future.pop() else continue
+        past.push(was)
+        tab.click("Redo")
+      }
+      10..=11 => {
+        is_refused = past.pop() else continue
+        future.push(was)
+        tab.click("Undo the last change")
+      }
+      else => continue
+    }
+
+    _ = search(tab)
+    refused = [0, 1, 2].filter(i => is_refused[i])
+    expect left_out_names(tab) == refused.filter(i => is_unticked[i]).map(i => guests[i])
+    expect booked(tab) == refused.filter(i => not is_unticked[i]).map(i => guests[i])
+  }
+
+  expect ticks_with_one_away >= 1
+}
+
+test "of two inquiries that are alike, as many are left out as are still unticked" {
+  set_time_limit(120s)
+
+  // Each step is followed by how many are under "Left out", and how many the plan books.
+  script = each(
+    "untick:11 untick:20 book:10 tick:01 undo:11 redo:01 keep:00 undo:01 undo:11",
+    "untick:11 untick:20 book:10 tick:01 undo:11 keep:10 undo:11 book:10 undo:11 tick:02",
+    "untick:11 book:10 book:00 undo:10 undo:11 redo:10 tick:01 untick:10 undo:11",
+  )
+
+  row = three_file.lines()[0]
+  tab = open_plan("{row}\n{row}")
+  _ = search(tab)
+  for step in script.words() {
+    (action, counts) = step.cut(':')
+    match action {
+      "untick" => tab.click(in_row("1", di))
+      "tick" => tab.click(css(".left-out-list label:first-of-type input"))
+      "book" => {
+        tab.click(css("[role=tab]", showing: "Refused inquiries"))
+        tab.click(css(":nth-child(1 of tr:has(.row-link)) .row-link"))
+        for button in ["Book Di in", "Plan"] { tab.click(button) }
+      }
+      "keep" => tab.click("Keep this plan")
+      "undo" => tab.click("Undo the last change")
+      else => tab.click("Redo")
+    }
+
+    summary = search(tab)
+    expect counts == "{left_out_names(tab).size}{booked(tab).size}"
+    if booked(tab).size == 1 { expect summary.contains("€760, with 1 booking ") }
+  }
+}
+
+test "an inquiry stays unticked if another tab's work stops the year from being replaced" {
+  tab = open_plan(three_file)
+  _ = search(tab)
+  tab.click(di)
+  theirs = (tab.stored(:local, "books") else "").replace(`"summer":4`, `"summer":3`)
+  tab.store(:local, "books", theirs, is_heard: false)
+  for button in ["Data", "Start over", "Replace"] { tab.click(button) }
+
+  _ = search(tab)
+  expect left_out_names(tab) == ["Di"] and booked(tab) == ["Eve", "Flo"]
 }
 
 fn choices(tab: BrowserTab) -> (Text, Text, Bool, Bool) {
