@@ -61,8 +61,11 @@ The brief leaves these open, so they're the owner's decisions or this page's own
     another tab, Undo or Redo if it brings in a year with other guests or dates. "Change nights"
     doesn't make it another year, so they stay through that, its Undo and Redo, and in other tabs.
     A file with other nights is another year, even if nothing else in it differs.
-  - An unticked inquiry is under "Left out". It's also listed as fitting alone, if it does. Of
-    inquiries that are alike in every way, only as many are left out as were unticked.
+  - An unticked inquiry is under "Left out". It's also listed as fitting alone, if it does. It
+    stays unticked until you tick it or the choices are reset, even if it's booked and Undo brings it
+    back.
+  - Of inquiries that are alike in every way, only as many are left out as were unticked. Booking
+    one of them in this tab takes a ticked one, if there's any, and Undo brings it back as it was.
   - While it's drawn, the calendar ignores the filters. Selecting an inquiry, a gap or a stay puts
     the drawing away, and so does Escape. The Plan tab, "Show the plan" or a step brings it back.
     Selecting a gap in rooms that the filters hide adds those rooms to the picks.
@@ -148,6 +151,8 @@ The brief leaves these open, so they're the owner's decisions or this page's own
 - A plan's list has each of its moves and bookings, and nothing else, in order of arrival. "Would fit
   alone, but not booked" has just the inquiries that arrive in the period, were judged to fit, and
   aren't in the plan.
+- Ticking or unticking an inquiry never changes whether a different one is left out, whatever leaves
+  the refused list or comes back.
 - Changing a stay's nights gives it just that many, from the same arrival, and changes nothing else in
   the year. A number is refused just when it's under 1, runs past 31 December, or would add a night on
   which the room is sold or closed. That this rule gets the number you typed is only tested.
@@ -203,6 +208,8 @@ milliseconds, one can still lose its change, with no message.
   on 500 such calendars and a made-up year.
 - That no allowed plan is better than the one shown. Plans are compared with trying every plan, on
   2,000 such calendars, with and without "Also close gaps". The first year's have the owner's figures.
+- That an inquiry's own box leaves it out or puts it back, and that its tick outlasts bookings, kept
+  plans, Undo and Redo, on drawn steps.
 - That a kept plan gives the figures that were shown, when a plan is withdrawn and its choices reset,
   its download, and which periods are too crowded.
 - Each night's season, weekday, minimum and price, against its date.

@@ -44,11 +44,13 @@ pub fn make(change: Change, message: Str) {
 fn save_change(next: Books, message: Str) { replace_books(next, message) }
 
 // Replaces the books as one step that can be undone. Outside this file, only the Data dialog may.
-pub fn replace_books(next: Books, message: Str) {
-  if not is_up_to_date() { return }
+// Returns false if another tab's work is in the way.
+pub fn replace_books(next: Books, message: Str) -> ignorable Bool {
+  if not is_up_to_date() { return false }
   @history.record(@books)
   save(next)
   offer_undo(message)
+  true
 }
 
 pub fn undo() {

@@ -8,13 +8,14 @@ import ../rules/inquiries { Inquiry }
 import ../rules/planning { best_plan }
 import ../rules/plans { YearPlan }
 import ../rules/steps { Step, steps_of }
+import ../rules/ticks { Ticks }
 import ./ledger
 
 pub data Form {
   from: time.Date? = date_of(0),
   to: time.Date? = date_of(nights_in_year - 1),
   closes_gaps: Bool = true,
-  left_out: List<Inquiry> = [],
+  ticks: Ticks = Ticks(),
 }
 
 pub type Progress = unasked | searching | found(YearPlan) | too_crowded | withdrawn
@@ -28,11 +29,13 @@ var reached = Progress.unasked
 
 pub live bad_period: BadPeriod? = problem_with(@form)
 
+live left_out = @form.ticks.left_out(ledger.books.refused)
+
 // The unticked inquiries that are still on the refused list.
 pub live unticked =
-  ledger.refusals.filter(it => is_left_out(@form.left_out, ledger.books.refused, it.position))
+  ledger.refusals.filter(it => is_left_out(@left_out, ledger.books.refused, it.position))
 
-live question: Question? = question_for(ledger.books, @form)
+live question: Question? = question_for(ledger.books, @form, @left_out)
 pub live period = @question?.choices.period
 
 // An answer to any other question is never shown, even for the moment before it's forgotten.
@@ -78,17 +81,12 @@ pub fn reset() {
 
 pub fn set_form(next: Form) { @form = next }
 
-// It starts from those on show, so that a tick never goes to a twin who has since been booked.
 pub fn set_ticked(inquiry: Inquiry, is_ticked: Bool) {
-  var left_out = @unticked.map(it => it.inquiry)
-  if not is_ticked {
-    left_out.push(inquiry)
-  } else if left_out.find(inquiry) is some(at) {
-    _ = left_out.remove(at)
-  }
-
-  @form.left_out = left_out
+  @form.ticks.set(inquiry, is_ticked, ledger.books.refused)
 }
+
+// Keeps the unticked inquiries out after a booking. `refused` is the list as it was before.
+pub fn note_booking(refused: [Inquiry]) { @form.ticks.book_ticked_first(refused) }
 
 fn withdraw() {
   find.stop()
@@ -105,10 +103,7 @@ fn problem_with(form: Form) -> BadPeriod? {
   none
 }
 
-fn question_for(books: Books, form: Form) -> Question? {
+fn question_for(books: Books, form: Form, left_out: [Inquiry]) -> Question? {
   days = period_between(form.from, form.to) catch _ { return none }
-  Question {
-    books,
-    choices: Choices { period: days, closes_gaps: form.closes_gaps, left_out: form.left_out },
-  }
+  Question { books, choices: Choices { period: days, closes_gaps: form.closes_gaps, left_out } }
 }

@@ -44,8 +44,7 @@ pub fn cancel() { @question = none }
 
 fn replace_year(books: Books, message: Str) {
   selection.clear()
-  ledger.replace_books(ledger.books.replaced_by(books), message)
-  planner.reset()
+  if ledger.replace_books(ledger.books.replaced_by(books), message) { planner.reset() }
   focus.clear_filter()
   focus.show_worst_month()
 }

@@ -123,7 +123,9 @@ pub fn clear() { choose(:nothing) }
 
 pub fn carry_out(message: Str) {
   shown = copy (@change else return)
+  refused = copy ledger.books.refused
   ledger.make(shown, message)
+  planner.note_booking(refused)
   clear()
 }
 
