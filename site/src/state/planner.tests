@@ -443,3 +443,11 @@ test "a crowded period gets advice and no plan, and a shorter one gets its plan"
   set_period(tab, "2026-06-01", "2026-06-07")
   expect search(tab) == "The best plan wins €14,910, with 8 bookings and 0 moves."
 }
+
+test "a stay that's far off doesn't make June too crowded" {
+  set_time_limit(120s)
+  june = List.filled_by(26, i => "refused,G,garden,2026-06-01,{4 + i},phone,\n").join("")
+  tab = open_plan("{june}stay,Zed,fern,{each("2026-12-01", "2026-07-15")},3,phone,no")
+  expect search(tab) == "The best plan wins €14,765, with 4 bookings and 0 moves."
+  expect figures(tab) == "€14,765 | 4 | 0 | €0 → €0"
+}
