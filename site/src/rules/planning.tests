@@ -1,6 +1,7 @@
-import ./calendar { Calendar }
+import random
+import ./calendar { Calendar, Stay }
 import ./dates { Span }
-import ./house { Minimums }
+import ./house { Minimums, RoomType }
 import ./inquiries { Inquiry }
 import ./made_up
 import ./plans { asks }
@@ -72,4 +73,43 @@ test "five days are never too crowded, even with 1,000 inquiries of every length
 
   books = Books { calendar: Calendar(), refused, minimums: Minimums { spring: 1 } }
   expect best_plan(books, Choices { period: Span { first: 100, end: 105 } }) is not none
+}
+
+fn inquiry_for(room_type: RoomType, first: Int, nights: Int) -> Inquiry {
+  span = Span.starting(first, nights) else panic("it's in the year")
+  Inquiry { guest: "G", room_type, span, source: :phone }
+}
+
+test "those who arrive far from a crowd add little work, and don't change what it wins" {
+  set_time_limit(120s)
+  var rng = random.new(each(0..20))
+  room_type = RoomType.all[rng.below(2)]
+  (start, days) = (100 + rng.below(100), 1 + rng.below(6))
+  refused = List.filled_by(15 + rng.below(10), _ => {
+    inquiry_for(room_type, start + rng.below(days), 7 + rng.below(25))
+  })
+
+  minimums = Minimums { spring: 1 + rng.below(7), summer: 1 + rng.below(7) }
+  var books = Books { calendar: Calendar(), refused, minimums }
+  choices = Choices { closes_gaps: rng.chance(0.5) }
+  var (won, stranded, _) = figures(books, choices)
+  var enough = 1
+  while best_plan(books, choices, limit: enough) is none { enough *= 2 }
+
+  // The crowd has left 37 days after its start. Each of these is at least a week from anyone else.
+  for away in [-60, -20, 44 + rng.below(10), 80, 120] {
+    if rng.chance(0.3) { continue }
+    asked = inquiry_for(room_type, start + away, 7)
+    if rng.chance(0.5) {
+      books.refused.push(asked)
+      won += asked.worth()
+    } else {
+      room = room_type.rooms()[rng.below(3)]
+      expect books.calendar.book(Stay { guest: "Zed", room, span: asked.span, source: :phone })
+    }
+  }
+
+  // After its last arrival, a crowd can leave four rooms in no more than 9^4 ways that matter.
+  expect best_plan(books, choices, limit: enough + 7000) is not none
+  expect figures(books, choices) == (won, stranded, 0)
 }
