@@ -31,9 +31,9 @@ data Link { party: Party, room: Room, earlier: Frozen<Link>? }
 data Attempt { left_on: [Int; most_rooms], score: Score, trail: Frozen<Link>? }
 
 // Attempts agree more often if days that can't make a difference are written alike. A room that was
-// left `long_ago` or earlier has no nights stranded, and one that's left after `last_arrival` is of
-// no more use.
-data Horizon { long_ago: Int, last_arrival: Int }
+// left `long_ago` or earlier has no nights stranded, and one that this candidate takes counts as
+// left on `departure`.
+data Horizon { long_ago: Int, departure: Int }
 
 // It fails once it has weighed more than `limit` attempts.
 pub fn search(books: Books, choices: Choices, limit: Int) -> YearPlan fails TooCrowded {
@@ -67,13 +67,16 @@ fn best_attempt(
 ) -> Attempt {
   candidates = candidates_for(books, choices, room_type)
   fixed = room_type.rooms().map(room => fixed_spans(books, choices, room))
-  last_arrival = candidates.last()?.span.first else 0
   var attempts: List<Attempt> = [Attempt { left_on: [0; most_rooms], score: Score {}, trail: none }]
   for candidate in candidates {
     allowance -= attempts.size
     if allowance < 0 { fail TooCrowded {} }
     openings = openings_for(books, candidate, room_type, fixed)
-    horizon = Horizon { long_ago: long_before(books.minimums, candidate.span.first), last_arrival }
+    horizon = Horizon {
+      long_ago: long_before(books.minimums, candidate.span.first),
+      departure: latest_alike(books.minimums, candidates, candidate.span.end),
+    }
+
     attempts = extend(attempts, candidate, openings, horizon, choices.closes_gaps)
   }
 
@@ -157,6 +160,13 @@ fn long_before(minimums: Minimums, arrival: Night) -> Int {
   max(arrival - max(minimums.on(week_before), minimums.on(arrival)), 0)
 }
 
+// A room that's left on `day` is of no use until the next candidate arrives. If that's long after,
+// it might as well have been left on the later day that's returned.
+fn latest_alike(minimums: Minimums, candidates: [Candidate], day: Int) -> Int {
+  next = candidates.first_where(it => it.span.first >= day) else return nights_in_year
+  max(day, long_before(minimums, next.span.first))
+}
+
 // The money that's stranded in a room that's left on one day, and next taken on another.
 fn stranded_between(minimums: Minimums, room_type: RoomType, left: Int, taken: Int) -> Int {
   if left == 0 or taken == nights_in_year { return 0 }
@@ -191,7 +201,7 @@ fn extend(
       idle = span.first - left_on[opening.index]
       if idle < 0 { continue }
       var taken = copy left_on
-      taken[opening.index] = if span.end > horizon.last_arrival { nights_in_year } else { span.end }
+      taken[opening.index] = horizon.departure
       score = attempt.score.plus(opening.scores[idle])
       trail = Frozen.of(Link { party, room: opening.room, earlier: attempt.trail })
       offer(edit best, Attempt { left_on: taken, score, trail }, closes_gaps)
