@@ -74,8 +74,13 @@ The brief leaves these open, so they're the owner's decisions or this page's own
   limit counts work and not time, so the answer is the same on any machine.
   - A made-up year needs under a twentieth of that, and about a tenth of a second. Its stays with
     1,000 inquiries are no slower.
-  - It takes hundreds of overlapping inquiries for rooms that are mostly empty to reach the limit. A
-    period of five days or fewer never does.
+  - **A few dozen overlapping inquiries can reach the limit,** if their rooms are mostly empty. With
+    arrivals all through July, for 4 to 14 nights in garden rooms, 70 get a plan and 80 don't. If most
+    are for weeks at a time, and others arrive as they leave, 28 can be too many.
+  - A period never reaches it if it's five days or fewer, or has at most 26 inquiries and movable
+    guests in all.
+  - The whole period shares the limit, but someone who arrives a week or more after everyone else has
+    left adds almost nothing to the work.
 - **Filters.** The money follows every pick. The calendar hides other room types and dims the rest,
   and its counts follow season, weekday and room type. Inquiries follow room type and season of
   arrival. A gap is listed, at its whole worth, if any of its nights is in view. The list of stays

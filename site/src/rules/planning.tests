@@ -113,3 +113,27 @@ test "those who arrive far from a crowd add little work, and don't change what i
   expect best_plan(books, choices, limit: enough + 7000) is not none
   expect figures(books, choices) == (won, stranded, 0)
 }
+
+test "the README's examples of the limit are true" {
+  set_time_limit(120s)
+  july = List.filled_by(80, n => inquiry_for(:garden, 181 + n % 31, 4 + n % 11))
+
+  // The weeklong ones arrive as the others leave, so that each day of departure matters.
+  june = List.filled_by(24, n => inquiry_for(:garden, 151, 8 + n))
+    + List.filled_by(4, n => inquiry_for(:garden, 182 - 7 * n, 7))
+  (refused, summer, has_plan) =
+    each((july[..70], 4, true), (july[..], 4, false), (june[..26], 7, true), (june[..], 7, false))
+  books = Books { calendar: Calendar(), refused, minimums: Minimums { summer } }
+  expect (best_plan(books, Choices {}) is not none) == has_plan
+}
+
+test "the limit is enough for any 26 guests and inquiries" {
+  // After n of them, an attempt says which of those n last took each of up to four rooms.
+  var attempts = 0
+  for n in 0..26 {
+    attempts += 1 + 4 * n + 6 * n * (n - 1) + 4 * n * (n - 1) * (n - 2)
+    attempts += n * (n - 1) * (n - 2) * (n - 3)
+  }
+
+  expect attempts <= most_attempts
+}
