@@ -394,3 +394,17 @@ test "emptying the storage to make space keeps the unsaved changes" {
   tab.type("Spring minimum", "5 nights")
   expect tab.stored(:local, "books") == sample_with(5) and not says(tab, gone)
 }
+
+test "starting over replaces a saved year that can't be read" {
+  set_time_limit(120s)
+  tab = open_tab("/")
+  tab.store(:local, "books", "\{")
+  tab.reload()
+  expect says(tab, unreadable)
+  for button in ["Data", "Start over"] { tab.click(button) }
+
+  expect money(tab) == "€28,720" and not says(tab, unreadable)
+  tab.reload()
+  expect money(tab) == "€28,720" and not says(tab, unreadable)
+  expect tab.stored(:local, "books.unread") == "\{"
+}
