@@ -3,6 +3,7 @@ import random
 import test_tabs { BrowserTab, css, open_tab, role, wait }
 import ../rules/house { Minimum }
 import ../rules/inquiries { Inquiry }
+import ../rules/sheet
 import ../sample { drawn, open_books, open_sample, sample_books, select }
 import ../views/nights_dialog { change_nights, pair_file }
 import ../views/plan_tab { drop_file }
@@ -407,4 +408,45 @@ test "starting over replaces a saved year that can't be read" {
   tab.reload()
   expect money(tab) == "€28,720" and not says(tab, unreadable)
   expect tab.stored(:local, "books.unread") == "\{"
+}
+
+test "whatever the page says it has done is saved, even if that leaves the year as it was" {
+  set_time_limit(120s)
+  way = each("the same file", "Undo the last change", "Redo", "Spring minimum")
+  was_full = each(false, true)
+
+  // Opening the file that's on show is a step that changes nothing, and so are its Undo and Redo.
+  tab = open_sample()
+  saved = tab.stored(:local, "books") else ""
+  rows = sheet.write(sample_books()).cut('\n').1 else ""
+  for _ in 0..2 {
+    drop_file(tab, rows)
+    tab.click("Replace")
+  }
+
+  tab.click("Undo the last change")
+  tab.store(:local, "books", "\{")
+  if was_full {
+    tab.set_storage_full(true)
+    tab.click("Redo")
+    tab.click("Undo the last change")
+    tab.set_storage_full(false)
+  }
+
+  expect says(tab, unreadable) and tab.stored(:local, "books") == "\{"
+  var expected = saved
+  match way {
+    "the same file" => {
+      drop_file(tab, rows)
+      tab.click("Replace")
+    }
+    "Spring minimum" => {
+      tab.type(way, "4 nights")
+      expected = saved.replace(`"spring":3`, `"spring":4`)
+    }
+    else => tab.click(way)
+  }
+
+  expect tab.stored(:local, "books") == expected and tab.stored(:local, "books.unread") == "\{"
+  expect not says(tab, unreadable)
 }
