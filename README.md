@@ -125,7 +125,8 @@ The brief leaves these open, so they're the owner's decisions or this page's own
   - Dates in the form 2026-07-31 may be mixed in, and settle nothing. Downloads use that form.
 - **Saving.** A change that would erase another tab's unseen work does nothing, and says so. If
   the saved year can't be read, the page says so and shows the first one. The next change replaces
-  it, and keeps its text in the browser's storage, under "books.unread".
+  it, and keeps its text in the browser's storage, under "books.unread". "Start over" is such a
+  change, though it leaves the same year on show.
   - If a change can't be saved, the page says so. Unsaved changes add up, can be undone, and are saved
     with the next change that fits, even if the storage was emptied to make space.
   - **What another tab saves wins over unsaved changes.** The tab shows it as soon as it hears, and at

@@ -67,6 +67,12 @@ pub fn redo() {
 }
 
 fn save(next: Books) {
+  // The slot leaves unreadable text alone if it's given the value that it has, so it first gets one
+  // that differs in nothing that's shown.
+  if @store.is_unreadable and next == @store.value {
+    @store.set(Books { ..next, edition: next.edition + 1 })
+  }
+
   @store.set(next)
 
   // The slot only tells of the first failure in a row, but after catching up this one is news.
