@@ -121,6 +121,9 @@ main.page-width {
   text-align: center;
 }
 
+/* The notice of a failed save is at the foot of the window too, and would cover a toast. */
+body:has(#notices [role="alert"]) .toasts { --toasts-inset: auto 1rem 5.5rem auto; }
+
 @media (max-width: 1000px) {
   .workbench { grid-template: none / minmax(0, 1fr); }
   .lists { grid-area: auto; height: 520px; }

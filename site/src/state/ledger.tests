@@ -189,6 +189,17 @@ test "a file that another tab opens wins over a change that couldn't be saved" {
   }
 }
 
+test "the notice of a failed save doesn't cover the news that the changes are gone" {
+  tab = open_sample()
+  tab.resize(each(320, 800), 740)
+  tab.set_storage_full(true)
+  tab.type("Spring minimum", "4 nights")
+  tab.store(:local, "books", sample_with(5))
+  wait(1s)
+  news = tab.bounding_box(css(".toast", showing: gone))
+  expect not news.overlaps(tab.bounding_box(css("#notices")))
+}
+
 test "undoing a change that couldn't be saved doesn't erase another tab's work" {
   set_time_limit(120s)
   first = open_tab("/")
