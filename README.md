@@ -157,8 +157,8 @@ The brief leaves these open, so they're the owner's decisions or this page's own
 - A plan's list has each of its moves and bookings, and nothing else, in order of arrival. "Would fit
   alone, but not booked" has just the inquiries that arrive in the period, were judged to fit, and
   aren't in the plan.
-- Ticking or unticking an inquiry never changes whether a different one is left out, whatever leaves
-  the refused list or comes back.
+- Ticking or unticking an inquiry never changes whether one that differs from it is left out, whatever
+  leaves the refused list or comes back. That bookings keep the ticks too is only tested.
 - Changing a stay's nights gives it just that many, from the same arrival, and changes nothing else in
   the year. A number is refused just when it's under 1, runs past 31 December, or would add a night on
   which the room is sold or closed. That this rule gets the number you typed is only tested.
@@ -215,9 +215,9 @@ milliseconds, one can still lose its change, with no message.
 - That no allowed plan is better than the one shown. Plans are compared with trying every plan, on
   2,000 such calendars, with and without "Also close gaps". The first year's have the owner's figures.
 - That an inquiry's own box leaves it out or puts it back, and that its tick outlasts bookings, kept
-  plans, Undo and Redo, on drawn steps.
+  plans, Undo and Redo, on drawn steps. Also how many are left out of those that are alike.
 - That a kept plan gives the figures that were shown, when a plan is withdrawn and its choices reset,
-  its download, and which periods are too crowded.
+  its download, which periods are too crowded, and that far-off arrivals add little to the search.
 - Each night's season, weekday, minimum and price, against its date.
 - Which nights and inquiries the filters pick, a chart's sums while its own bars are picked, and
   that whatever is selected is in rooms that the calendar draws.
