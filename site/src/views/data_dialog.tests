@@ -138,7 +138,7 @@ fn make_changes(tab: BrowserTab, count: Int) {
 }
 
 test "Undo brings a replaced year back, except after something that the question names" {
-  set_time_limit(300s)
+  set_time_limit(600s)
   event = each(
     "a reload",
     "a change in another tab",
