@@ -40,7 +40,8 @@ The brief leaves these open, so they're the owner's decisions or this page's own
      came from an agency or a tour operator.
   3. *Minimum stay,* otherwise.
 - **"Room assignments" adds up gaps that are judged alone,** so it can be more than could be had all
-  at once. The first year shows €15,980, and making swaps until none is left frees €13,880.
+  at once. The first year shows €15,980. How much the swaps free depends on their order: always
+  making the top one in the Gaps tab frees €13,765.
 - **The source chart** puts every gap under the source of that later booking, whatever its cause.
 - **Shuffles use hindsight.** They keep every stay of the year, even one booked after the inquiry,
   so a later booking can make an inquiry "Full". Each inquiry and each gap is judged alone, so
@@ -60,7 +61,8 @@ The brief leaves these open, so they're the owner's decisions or this page's own
   - The choices aren't saved, and are no step of Undo. Replacing the year resets them, and so does
     another tab, Undo or Redo if it brings in a year with other guests or dates. "Change nights"
     doesn't make it another year, so they stay through that, its Undo and Redo, and in other tabs.
-    A file with other nights is another year, even if nothing else in it differs.
+    A file in which a stay or an inquiry has other nights is another year, even if nothing else in it
+    differs. One that differs only in its closures isn't, for other tabs or for Undo.
   - An unticked inquiry is under "Left out". It's also listed as fitting alone, if it does. It
     stays unticked until you tick it or the choices are reset, even if it's booked and Undo brings it
     back.
@@ -124,7 +126,8 @@ The brief leaves these open, so they're the owner's decisions or this page's own
     since it might have settled the order.
   - Dates in the form 2026-07-31 may be mixed in, and settle nothing. Downloads use that form.
 - **Saving.** A change that would erase another tab's unseen work does nothing, and says so. If
-  the saved year can't be read, the page says so and shows the first one. The next change replaces
+  the saved year can't be read, the page says so and shows the first one. A tab that's already open
+  keeps its own year, though its warning speaks of the first one. The next change replaces
   it, and keeps its text in the browser's storage, under "books.unread". "Start over" is such a
   change, though it leaves the same year on show.
   - If a change can't be saved, the page says so. Unsaved changes add up, can be undone, and are saved
