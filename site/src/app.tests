@@ -1,7 +1,7 @@
 import test_tabs { BrowserTab, css, open_tab, role }
 import ./rules/books { Books }
-import ./rules/sketch { sketch }
-import ./sample { open_books, open_sample, select }
+import ./testing/sketch { sketch }
+import ./testing/sample { open_books, open_sample, select }
 import ./views/plan_tab { search }
 
 with test_tabs

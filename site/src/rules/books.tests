@@ -1,16 +1,9 @@
 import ./calendar { Stay }
 import ./dates { Span }
-import ./sketch { picture, sketch }
+import ../testing/sketch { asks, picture, sketch }
 
 test "an inquiry that's admitted leaves the refused list, and can't be admitted twice" {
-  ask = Inquiry {
-    guest: "n",
-    room_type: :garden,
-    span: Span { first: 10, end: 14 },
-    source: :phone,
-  }
-
-  other = Inquiry { ..ask, guest: "o" }
+  (ask, other) = (asks("n", 0, 4), asks("o", 0, 4))
   books = Books { calendar: sketch(["AA..", "..bb"]), refused: [other, ask] }
   plan = Plan { room: :clover, moves: [Move { stay: 1, to: :fern }] }
   after = books.admitting(1, plan) else panic("the plan works")
@@ -20,14 +13,7 @@ test "an inquiry that's admitted leaves the refused list, and can't be admitted 
 
 // Under the usual minimums both of these inquiries are long enough, but here only the second is.
 fn strict_books() -> Books {
-  long = Inquiry {
-    guest: "n",
-    room_type: :garden,
-    span: Span { first: 10, end: 14 },
-    source: :tour,
-  }
-
-  short = Inquiry { ..long, guest: "o", span: Span { first: 10, end: 13 } }
+  (long, short) = (asks("n", 0, 4, source: :tour), asks("o", 0, 3, source: :tour))
   minimums = Minimums { winter: 4, spring: 1, summer: 7, autumn: 5 }
   Books { calendar: sketch(["AA..", "..bb"]), refused: [short, long], minimums }
 }

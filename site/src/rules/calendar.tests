@@ -1,8 +1,8 @@
 import random
 import ./books { Books }
-import ./crowded { crowd }
+import ../testing/small_calendars { small_calendar }
 import ./sheet
-import ./sketch { picture, sketch }
+import ../testing/sketch { picture, sketch }
 
 test "a room that's sold or closed can't be booked or closed again" {
   var calendar = sketch(["aa..#"])
@@ -70,7 +70,7 @@ test "changing a stay's nights is just like changing them in the file, on 2,000 
   var rng = random.new(17)
   var shorter = 0, longer = 0, refused = 0
   for _ in 0..2000 {
-    made = crowd(edit rng)
+    made = small_calendar(edit rng)
     if made.calendar.stays.is_empty() { continue }
     books = Books { calendar: made.calendar, refused: [], minimums: made.minimums }
     (position, nights) = (rng.below(books.calendar.stays.size), rng.below(9) - 1)

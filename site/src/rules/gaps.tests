@@ -1,6 +1,6 @@
 import ./calendar { Stay }
 import ./nights { gaps_in, states_of }
-import ./sketch { picture, sketch }
+import ../testing/sketch { picture, sketch }
 
 const july = 190
 

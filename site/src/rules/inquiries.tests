@@ -1,18 +1,12 @@
-import ./sketch { picture, sketch }
-
-// The nights are counted from the left edge of a sketch.
-fn asking(from: Int, to: Int) -> Inquiry {
-  span = Span { first: 10 + from, end: 10 + to }
-  Inquiry { guest: "n", room_type: :garden, span, source: :phone }
-}
+import ../testing/sketch { asks, picture, sketch }
 
 fn verdict(rows: [Str], from: Int, to: Int) -> Verdict {
-  judge(sketch(rows), Minimums {}, asking(from, to))
+  judge(sketch(rows), Minimums {}, asks("n", from, to))
 }
 
 fn outcome(rows: [Str], from: Int, to: Int) -> List<Text> {
   :fits(plan) = verdict(rows, from, to) else return []
-  after = admit(sketch(rows), asking(from, to), plan) else return []
+  after = admit(sketch(rows), asks("n", from, to), plan) else return []
   picture(after, rows.size, rows[0].size)
 }
 

@@ -1,4 +1,4 @@
-import ./sketch { sketch }
+import ../testing/sketch { sketch }
 
 // Draws Fern's nights, with "!" for one that's stranded and "." for one that's open.
 fn judged(row: Str, first: Night = 10, minimums: Minimums = Minimums {}) -> Text {

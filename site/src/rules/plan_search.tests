@@ -1,9 +1,10 @@
 // Compares plans with a slow model, which tries every plan and shares no code with the search.
 import random { Rng }
 import ./calendar { Calendar }
-import ./crowded { crowd, minimum_for, span_within }
+import ../testing/small_calendars { small_calendar, minimum_for, span_within }
 import ./inquiries { Inquiry }
-import ./planning { best_plan, figures }
+import ./planning { best_plan }
+import ../testing/plan_cases { figures }
 
 // Someone who may be given any room of a type. An inquirer has no room yet, and may go without.
 data Person { span: Span, room: Room? }
@@ -113,7 +114,7 @@ test "no allowed plan is better than the one that's found" {
   var rng = random.new(each(0..4))
   var tally = Map<Text, Int>()
   for _ in 0..500 {
-    case = crowd(edit rng)
+    case = small_calendar(edit rng)
     refused = List.filled_by(rng.below(12), i => {
       span = span_within(edit rng, case.window, 1 + rng.below(8))
       Inquiry { guest: "n{i}", room_type: RoomType.all[rng.below(3)], span, source: :phone }

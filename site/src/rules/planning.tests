@@ -2,31 +2,11 @@ import random
 import ./calendar { Calendar, Stay }
 import ./dates { Span }
 import ./house { Minimums, RoomType }
-import ./inquiries { Inquiry }
 import ./made_up
-import ./plans { asks }
-import ./sketch { picture, sketch }
-import ./survey { Survey }
+import ../testing/sketch { asks, sketch }
+import ../testing/plan_cases { crowded_summer, figures }
 
-// Returns the money won, the money left stranded as the headline counts it, and the moves.
-pub fn figures(books: Books, choices: Choices) -> (Int, Int, Int) {
-  plan = best_plan(books, choices) else panic("it isn't too crowded")
-  after = plan.applied_to(books) else panic("it keeps the rules")
-  losses = Survey.of(after.calendar, after.minimums).losses()
-  (plan.won(books), losses.sum(loss => loss.euros()), plan.moves.size)
-}
-
-// The ticket's 1,000 inquiries for an empty house.
-pub fn crowded_summer() -> Books {
-  refused = List.filled_by(1000, n => {
-    span = Span.starting(151 + n % 50, 4 + n / 50) else panic("it's in the year")
-    Inquiry { guest: "Guest {n}", room_type: :garden, span, source: :phone }
-  })
-
-  Books { calendar: Calendar(), refused }
-}
-
-test "the first year's plans have the ticket's figures" {
+test "the first year's plans have the owner's figures" {
   books = made_up.year(10)
   july = Span { first: 181, end: 212 }
   expect figures(books, Choices {}) == (7445, 15245, 115)
@@ -66,18 +46,10 @@ test "a search that reaches its limit gives no plan at all" {
 
 test "five days are never too crowded, even with 1,000 inquiries of every length" {
   set_time_limit(120s)
-  refused = List.filled_by(1000, n => {
-    span = Span.starting(100 + n % 5, 1 + n / 5) else panic("it's in the year")
-    Inquiry { guest: "{n}", room_type: :garden, span, source: :phone }
-  })
+  refused = List.filled_by(1000, n => asks("{n}", 0, 1 + n / 5, first: 100 + n % 5))
 
   books = Books { calendar: Calendar(), refused, minimums: Minimums { spring: 1 } }
   expect best_plan(books, Choices { period: Span { first: 100, end: 105 } }) is not none
-}
-
-fn inquiry_for(room_type: RoomType, first: Int, nights: Int) -> Inquiry {
-  span = Span.starting(first, nights) else panic("it's in the year")
-  Inquiry { guest: "G", room_type, span, source: :phone }
 }
 
 test "those who arrive far from a crowd add little work, and don't change what it wins" {
@@ -86,7 +58,8 @@ test "those who arrive far from a crowd add little work, and don't change what i
   room_type = RoomType.all[rng.below(2)]
   (start, days) = (100 + rng.below(100), 1 + rng.below(6))
   refused = List.filled_by(15 + rng.below(10), _ => {
-    inquiry_for(room_type, start + rng.below(days), 7 + rng.below(25))
+    arrival = start + rng.below(days)
+    asks("G", 0, 7 + rng.below(25), room_type: room_type, first: arrival)
   })
 
   minimums = Minimums { spring: 1 + rng.below(7), summer: 1 + rng.below(7) }
@@ -99,7 +72,7 @@ test "those who arrive far from a crowd add little work, and don't change what i
   // The crowd has left 37 days after its start. Each of these is at least a week from anyone else.
   for away in [-60, -20, 44 + rng.below(10), 80, 120] {
     if rng.chance(0.3) { continue }
-    asked = inquiry_for(room_type, start + away, 7)
+    asked = asks("G", 0, 7, room_type: room_type, first: start + away)
     if rng.chance(0.5) {
       books.refused.push(asked)
       won += asked.worth()
@@ -116,11 +89,11 @@ test "those who arrive far from a crowd add little work, and don't change what i
 
 test "the README's examples of the limit are true" {
   set_time_limit(120s)
-  july = List.filled_by(80, n => inquiry_for(:garden, 181 + n % 31, 4 + n % 11))
+  july = List.filled_by(80, n => asks("G", 0, 4 + n % 11, first: 181 + n % 31))
 
   // The weeklong ones arrive as the others leave, so that each day of departure matters.
-  june = List.filled_by(24, n => inquiry_for(:garden, 151, 8 + n))
-    + List.filled_by(4, n => inquiry_for(:garden, 182 - 7 * n, 7))
+  june = List.filled_by(24, n => asks("G", 0, 8 + n, first: 151))
+    + List.filled_by(4, n => asks("G", 0, 7, first: 182 - 7 * n))
   (refused, summer, has_plan) =
     each((july[..70], 4, true), (july[..], 4, false), (june[..26], 7, true), (june[..], 7, false))
   books = Books { calendar: Calendar(), refused, minimums: Minimums { summer } }

@@ -1,15 +1,13 @@
-import ./dates { Span }
-import ./house { RoomType }
-import ./sketch { picture, sketch }
+import ../testing/sketch { asks, picture, sketch }
 
-// An inquiry for nights of a sketch, which are in winter, when the minimum is two.
-pub fn asks(guest: Str, from: Int, to: Int, room_type: RoomType = :garden) -> Inquiry {
-  Inquiry { guest, room_type, span: Span { first: 10 + from, end: 10 + to }, source: :agency }
-}
-
+// These nights are in winter, when the minimum is two.
 fn example() -> Books {
   refused: List<Inquiry> = [
-    asks("p", 5, 7), asks("q", 2, 3), asks("r", 2, 5), asks("s", 5, 7), asks("t", 2, 4, :sea),
+    asks("p", 5, 7),
+    asks("q", 2, 3),
+    asks("r", 2, 5),
+    asks("s", 5, 7),
+    asks("t", 2, 4, room_type: :sea),
   ]
   Books { calendar: sketch(["AA.bb..", "......."]), refused }
 }

@@ -1,10 +1,10 @@
 // Compares verdicts with a slow model, which tries every arrangement and shares no code with them.
 import random
 import ./calendar { Stay }
-import ./crowded { Crowd, crowd, minimum_for, span_within }
+import ../testing/small_calendars { SmallCalendar, small_calendar, minimum_for, span_within }
 import ./inquiries { Inquiry, Verdict, judge }
 import ./made_up
-import ./sketch { sketch }
+import ../testing/sketch { sketch }
 
 data Use { room: Room, span: Span }
 
@@ -65,8 +65,8 @@ fn least_upheaval(calendar: Calendar, stays: [Stay], inquiry: Inquiry) -> Upheav
 }
 
 // Checks the verdict, and returns the kind of case that this was.
-fn compare(case: Crowd, inquiry: Inquiry) -> Str {
-  Crowd { calendar, minimums, .. } = case
+fn compare(case: SmallCalendar, inquiry: Inquiry) -> Str {
+  SmallCalendar { calendar, minimums, .. } = case
   verdict = judge(calendar, minimums, inquiry)
   minimum = minimum_for(minimums, inquiry.span.first)
   if inquiry.span.size() < minimum {
@@ -105,7 +105,7 @@ test "every verdict is the one that trying every arrangement gives" {
   var tally = Map<Text, Int>()
   var rng = random.new(Int(room_type))
   for _ in 0..3000 {
-    case = crowd(edit rng)
+    case = small_calendar(edit rng)
     for _ in 0..4 {
       span = span_within(edit rng, case.window, 2 + rng.below(12))
       kind = compare(case, Inquiry { guest: "n", room_type, span, source: :phone })

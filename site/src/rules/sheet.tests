@@ -1,5 +1,5 @@
 import random
-import ./crowded { crowd }
+import ../testing/small_calendars { small_calendar }
 import ./made_up
 
 const header = "kind,name,room,arrival,nights,source,chose_room\n"
@@ -135,7 +135,7 @@ test "a sheet ends with the minimums, from winter to autumn" {
 
 test "any year reads back the same, whatever minimums were on show" (seed: u16, shown: Minimums) {
   var rng = random.new(seed)
-  made = crowd(edit rng)
+  made = small_calendar(edit rng)
   inquiry = Inquiry { guest: "summer", room_type: :loft, span: made.window, source: :phone }
   books = Books { calendar: made.calendar, refused: [inquiry], minimums: made.minimums }
   expect read(write(books), shown) == books

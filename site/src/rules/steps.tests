@@ -1,5 +1,4 @@
-import ./plans { asks }
-import ./sketch { sketch }
+import ../testing/sketch { asks, sketch }
 
 test "the download has each step in order of arrival, with a day's moves before its bookings" {
   books = Books {

@@ -1,9 +1,9 @@
 import random
 import ./calendar { Stay }
-import ./crowded { Crowd, crowd, minimum_for }
+import ../testing/small_calendars { SmallCalendar, small_calendar, minimum_for }
 import ./dates { Span }
 import ./made_up
-import ./sketch { sketch }
+import ../testing/sketch { sketch }
 
 test "a census counts only the rooms and the nights that it's given" {
   survey = Survey.of(sketch(["aa.bb#..c", "ddd......", "eeeeeeeee"]), Minimums {})
@@ -101,7 +101,7 @@ fn traded(stays: [Stay], guest: Size, other: Room) -> List<Stay> {
 
 // Returns the number of moves, and of nights freed, for each swap that would close the gap. It
 // tries every guest within a week of it, since no minimum reaches further.
-fn swaps_for(case: Crowd, grid: Grid, room: Room, gap: Span) -> List<(Int, Int)> {
+fn swaps_for(case: SmallCalendar, grid: Grid, room: Room, gap: Span) -> List<(Int, Int)> {
   stays = case.calendar.stays
   var found = List<(Int, Int)>()
   for guest, stay in stays {
@@ -127,7 +127,7 @@ fn swaps_for(case: Crowd, grid: Grid, room: Room, gap: Span) -> List<(Int, Int)>
 }
 
 // Checks all of a calendar's gaps, and returns them.
-fn compare(case: Crowd) -> List<Gap> {
+fn compare(case: SmallCalendar) -> List<Gap> {
   stays = case.calendar.stays
   grid = grid_of(case.calendar, stays) else panic("no calendar is double-booked")
   survey = Survey.of(case.calendar, case.minimums)
@@ -155,11 +155,11 @@ fn compare(case: Crowd) -> List<Gap> {
   survey.gaps
 }
 
-test "the gaps of crowded calendars, and their causes, agree with the model" {
+test "the gaps of small, busy calendars, and their causes, agree with the model" {
   set_time_limit(120s)
   var rng = random.new(1)
   var gaps = List<Gap>()
-  for _ in 0..500 { gaps.append(compare(crowd(edit rng))) }
+  for _ in 0..500 { gaps.append(compare(small_calendar(edit rng))) }
 
   // The calendars have to show every cause in every type of room, and some long swaps.
   for room_type in house.RoomType.all {
@@ -175,5 +175,5 @@ test "so do those of a made-up year" {
   set_time_limit(120s)
   minimums = each(Minimums {}, Minimums { winter: 7, spring: 2, summer: 6, autumn: 3 })
   window = Span { first: 0, end: nights_in_year }
-  expect compare(Crowd { calendar: made_up.year(10).calendar, minimums, window }).size > 50
+  expect compare(SmallCalendar { calendar: made_up.year(10).calendar, minimums, window }).size > 50
 }

@@ -1,4 +1,4 @@
-import ./plans { asks }
+import ../testing/sketch { asks }
 
 type Action = untick | tick | book | undo
 

@@ -4,7 +4,7 @@ import test_tabs { BrowserTab, css, open_tab, role, wait }
 import ../rules/house { Minimum }
 import ../rules/inquiries { Inquiry }
 import ../rules/sheet
-import ../sample { drawn, open_books, open_sample, sample_books, select }
+import ../testing/sample { drawn, open_books, open_sample, sample_books, select }
 import ../views/nights_dialog { change_nights, pair_file }
 import ../views/plan_tab { drop_file }
 

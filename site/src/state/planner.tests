@@ -1,9 +1,9 @@
-// The ticket's cases for what a plan says, and for keeping it.
+// What a plan says, what keeping it does, and how long its choices last.
 import json
 import random
 import test_tabs { BrowserTab, css, in_row, open_tab }
-import ../rules/planning { crowded_summer }
-import ../sample { open_books, sample_books, select }
+import ../testing/plan_cases { crowded_summer }
+import ../testing/sample { open_books, sample_books, select }
 import ../views/nights_dialog { change_nights }
 import ../views/plan_tab {
   drop_file, gap_file, no_change, open_plan, outcome, roof_file, search, set_period, withdrawn,
@@ -160,7 +160,7 @@ test "an unticked inquiry that's booked by hand comes back unticked, whoever els
   expect outcome(tab) == "The best plan wins €1,430, with 2 bookings and 0 moves."
 }
 
-// The model is the ticket's words: only its own box changes whether an inquiry is unticked.
+// In the model, only its own box changes whether an inquiry is unticked.
 test "whatever is booked, undone or redone, a plan books just the inquiries that are ticked" {
   set_time_limit(240s)
   guests: List<Text> = ["Di", "Eve", "Flo"]

@@ -1,6 +1,6 @@
 import json
 import test_tabs { BrowserTab, css, open_tab, role, wait }
-import ../sample { drawn, open_sample, sample_books, select }
+import ../testing/sample { drawn, open_sample, sample_books, select }
 import ./nights_dialog { pair_file }
 
 with test_tabs

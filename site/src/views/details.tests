@@ -1,7 +1,7 @@
 import test_tabs { BrowserTab, css }
 import ../rules/dates { Span }
 import ../rules/inquiries { Inquiry }
-import ../sample { open_books, open_case, open_sample, sample_books, select }
+import ../testing/sample { open_books, open_case, open_sample, sample_books, select }
 
 with test_tabs
 

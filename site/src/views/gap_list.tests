@@ -1,8 +1,8 @@
 import test_tabs { BrowserTab, css }
 import ../rules/books { Books }
 import ../rules/house { Minimums }
-import ../rules/sketch { sketch }
-import ../sample { drawn, open_books, open_sample, select }
+import ../testing/sketch { sketch }
+import ../testing/sample { drawn, open_books, open_sample, select }
 
 with test_tabs
 

@@ -1,7 +1,7 @@
 import test_tabs { css, wait }
 import ../rules/books { Books }
-import ../rules/sketch { sketch }
-import ../sample { open_books, open_sample }
+import ../testing/sketch { sketch }
+import ../testing/sample { open_books, open_sample }
 
 with test_tabs
 

@@ -1,5 +1,5 @@
 import test_tabs { css }
-import ../sample { open_sample, select }
+import ../testing/sample { open_sample, select }
 
 with test_tabs
 

@@ -1,7 +1,7 @@
 import test_tabs { BrowserTab, css, open_tab, wait }
 import ../rules/books { Books }
-import ../rules/sketch { sketch }
-import ../sample { drawn, inquiry, open_books, open_case, open_sample, row_at, select }
+import ../testing/sketch { asks, sketch }
+import ../testing/sample { drawn, open_books, open_case, open_sample, row_at, select }
 import ./plan_tab { search }
 
 with test_tabs
@@ -87,9 +87,7 @@ test "selecting an inquiry scrolls the calendar to it" {
 // The only plan that books all three moves b, and leaves the gap in Tern as it is.
 fn open_planned() -> BrowserTab {
   calendar = sketch(["A..bb...", ".....CCC", "#.....##", "", "DD.EE"], first: 53)
-  refused = [
-    inquiry("Ng", :garden, 1, 8), inquiry("Oz", :garden, 0, 3), inquiry("Pi", :garden, 1, 6),
-  ]
+  refused = [asks("Ng", 1, 8, first: 53), asks("Oz", 0, 3, first: 53), asks("Pi", 1, 6, first: 53)]
   tab = open_books(Books { calendar, refused })
   tab.click("Plan")
   expect search(tab).ends_with("with 3 bookings and 1 move.")

@@ -1,5 +1,5 @@
 import test_tabs { BrowserTab, css, wait }
-import ../sample { drawn, open_sample }
+import ../testing/sample { drawn, open_sample }
 
 with test_tabs
 

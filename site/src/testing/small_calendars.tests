@@ -1,18 +1,18 @@
-// Makes up small, crowded calendars for the tests that compare the rules with slow models.
+// Makes up small, busy calendars for the tests that compare the rules with slow models.
 import random { Rng }
-import ./calendar { Calendar, Closure, Stay }
-import ./dates { Span, nights_in_year }
-import ./house { Minimums, Room, Source }
+import ../rules/calendar { Calendar, Closure, Stay }
+import ../rules/dates { Span, nights_in_year }
+import ../rules/house { Minimums, Room, Source }
 
 // Every stay lies in `window`. The nights on either side of it may be closed or empty.
-pub data Crowd { calendar: Calendar, minimums: Minimums, window: Span }
+pub data SmallCalendar { calendar: Calendar, minimums: Minimums, window: Span }
 
 const window_nights = 16
 
 // A window lies at one end of the year, across a change of season, or in the middle of a season.
 const window_starts = [0, 51, 100, 143, 190, 235, 280, 326, nights_in_year - window_nights]
 
-pub fn crowd(edit rng: Rng) -> Crowd {
+pub fn small_calendar(edit rng: Rng) -> SmallCalendar {
   first = window_starts[rng.below(window_starts.size)]
   window = Span { first, end: first + window_nights }
   var calendar = Calendar()
@@ -43,7 +43,7 @@ pub fn crowd(edit rng: Rng) -> Crowd {
     autumn: 1 + rng.below(7),
   }
 
-  Crowd { calendar, minimums, window }
+  SmallCalendar { calendar, minimums, window }
 }
 
 pub fn span_within(edit rng: Rng, window: Span, nights: Int) -> Span {

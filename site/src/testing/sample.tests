@@ -1,11 +1,9 @@
 // A year that's small enough for the page tests to work out its figures by hand.
 import json
 import test_tabs { BrowserTab, css, open_blank_tab }
-import ./rules/books { Books }
-import ./rules/dates { Span }
-import ./rules/house { RoomType }
-import ./rules/inquiries { Inquiry }
-import ./rules/sketch { sketch }
+import ../rules/books { Books }
+import ../rules/inquiries { Inquiry }
+import ./sketch { asks, sketch }
 
 // The picture runs from Monday, February 23, to Sunday, March 8. Spring begins on its seventh
 // night, when the minimum goes from two nights to three, and prices rise by 20 euros.
@@ -26,20 +24,11 @@ const rows: [Str] = [
   "ffffff..ggg...",
 ]
 
-pub fn inquiry(guest: Str, room_type: RoomType, from: Int, to: Int) -> Inquiry {
-  Inquiry {
-    guest,
-    room_type,
-    span: Span { first: first + from, end: first + to },
-    source: :website,
-  }
-}
-
 pub fn sample_books() -> Books {
   refused: List<Inquiry> = [
-    inquiry("Weeks", :garden, 2, 9),
-    inquiry("Brief", :loft, 6, 8),
-    inquiry("Late", :sea, 5, 9),
+    asks("Weeks", 2, 9, source: :website, first: first),
+    asks("Brief", 6, 8, room_type: :loft, source: :website, first: first),
+    asks("Late", 5, 9, room_type: :sea, source: :website, first: first),
   ]
 
   Books { calendar: sketch(rows, first: first), refused }
@@ -54,7 +43,7 @@ pub fn open_books(books: Books) -> BrowserTab {
 
 // Opens another picture of the same fortnight, and selects an inquiry for a garden room.
 pub fn open_case(picture: [Str], from: Int, to: Int) -> BrowserTab {
-  refused: List<Inquiry> = [inquiry("Ng", :garden, from, to)]
+  refused: List<Inquiry> = [asks("Ng", from, to, first: first)]
   tab = open_books(Books { calendar: sketch(picture, first: first), refused })
   select(tab, "Ng")
   tab

@@ -1,7 +1,8 @@
-// Helpers with which a test draws a calendar as text.
-import ./calendar { Calendar, Closure, Stay }
-import ./dates { Night, Span }
-import ./house { Room, Source }
+// Helpers with which a test draws a calendar as text, and asks for nights in it.
+import ../rules/calendar { Calendar, Closure, Stay }
+import ../rules/dates { Night, Span }
+import ../rules/house { Room, RoomType, Source }
+import ../rules/inquiries { Inquiry }
 
 // Each row is a room, in the house's order, and each character is a night, counted from `first`.
 // A run of one letter is a stay, and it's a capital if the guest chose the room. "#" is closed, and
@@ -33,6 +34,18 @@ pub fn picture(calendar: Calendar, rooms: Size, nights: Size, first: Night = 10)
   Room.all[..rooms].map(room => {
     List.filled_by(nights, i => mark_on(calendar, room, first + i)).join("")
   })
+}
+
+// An inquiry whose nights are counted from `first`, as a sketch's are.
+pub fn asks(
+  guest: Str,
+  from: Int,
+  to: Int,
+  room_type: RoomType = :garden,
+  source: Source = :agency,
+  first: Night = 10,
+) -> Inquiry {
+  Inquiry { guest, room_type, span: Span { first: first + from, end: first + to }, source }
 }
 
 fn mark_on(calendar: Calendar, room: Room, night: Int) -> Text {
