@@ -1,16 +1,15 @@
-import test_tabs { BrowserTab, css, open_tab, role }
+import test_tabs { css, open_tab, role }
 import ./rules/books { Books }
+import ./testing/page { money, open_books, select }
+import ./testing/plan_page { search }
+import ./testing/sample { open_sample }
 import ./testing/sketch { sketch }
-import ./testing/sample { open_books, open_sample, select }
-import ./views/plan_tab { search }
 
 with test_tabs
 
-fn total(tab: BrowserTab) -> List<Text> { tab.texts(css(".amount")) }
-
 test "the headline gives the money, and splits it by cause" {
   tab = open_sample()
-  expect total(tab) == ["€525"]
+  expect money(tab) == "€525"
   expect tab.is_visible("stranded at list prices, on 4 nights in 3 gaps too short to sell")
   expect tab.texts(css(".cause strong")) == ["€320", "€125", "€80"]
   expect tab.texts(css(".cause small")) == ["2 nights", "1 night", "1 night"]
@@ -36,26 +35,26 @@ test "each chart splits the same money" {
 test "picking bars narrows the money, and picks can be taken back" {
   tab = open_sample()
   tab.click("Winter: €205")
-  expect total(tab) == ["€205"]
+  expect money(tab) == "€205"
   expect tab.texts(css(".cause strong")) == ["€0", "€125", "€80"]
   tab.click("Phone: €80")
-  expect total(tab) == ["€80"]
+  expect money(tab) == "€80"
   tab.click("Online agency: €125")
-  expect total(tab) == ["€205"]
+  expect money(tab) == "€205"
   tab.click("Remove Winter")
   tab.click("Monday: €160")
   expect tab.is_visible("stranded at list prices, on 1 night in 1 gap too short to sell")
   tab.click("Clear filters")
   tab.click(css(".cause[data-cause=source]"))
-  expect total(tab) == ["€125"]
+  expect money(tab) == "€125"
   tab.click(css(".cause[data-cause=source]"))
-  expect total(tab) == ["€525"]
+  expect money(tab) == "€525"
 }
 
 test "a gap between two closures gets a bar of its own" {
   tab = open_books(Books { calendar: sketch(["#.#"]), refused: [] })
   tab.click("No booking: €80")
-  expect total(tab) == ["€80"]
+  expect money(tab) == "€80"
 }
 
 test "Escape closes the explanation first, and then the selection" {

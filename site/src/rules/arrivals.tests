@@ -2,8 +2,8 @@
 import random
 import ./house { Minimums }
 import ./sheet
+import ../testing/files { header }
 
-const header = "kind,name,room,arrival,nights,source,chose_room\n"
 const unreal = "its arrival has to be a real date in 2026, such as 2026-07-31"
 
 fn row_for(cell: Str) -> Text { "refused,Ng,sea,{cell},1,phone,\n" }

@@ -1,8 +1,8 @@
 import random
 import ./books { Books }
-import ../testing/small_calendars { small_calendar }
 import ./sheet
 import ../testing/sketch { picture, sketch }
+import ../testing/small_calendars { small_calendar }
 
 test "a room that's sold or closed can't be booked or closed again" {
   var calendar = sketch(["aa..#"])

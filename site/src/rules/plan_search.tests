@@ -1,10 +1,10 @@
 // Compares plans with a slow model, which tries every plan and shares no code with the search.
 import random { Rng }
 import ./calendar { Calendar }
-import ../testing/small_calendars { small_calendar, minimum_for, span_within }
 import ./inquiries { Inquiry }
 import ./planning { best_plan }
 import ../testing/plan_cases { figures }
+import ../testing/small_calendars { minimum_for, small_calendar, span_within }
 
 // Someone who may be given any room of a type. An inquirer has no room yet, and may go without.
 data Person { span: Span, room: Room? }

@@ -3,8 +3,8 @@ import ./calendar { Calendar, Stay }
 import ./dates { Span }
 import ./house { Minimums, RoomType }
 import ./made_up
+import ../testing/plan_cases { figures }
 import ../testing/sketch { asks, sketch }
-import ../testing/plan_cases { crowded_summer, figures }
 
 test "the first year's plans have the owner's figures" {
   books = made_up.year(10)

@@ -1,10 +1,10 @@
 // Compares verdicts with a slow model, which tries every arrangement and shares no code with them.
 import random
 import ./calendar { Stay }
-import ../testing/small_calendars { SmallCalendar, small_calendar, minimum_for, span_within }
 import ./inquiries { Inquiry, Verdict, judge }
 import ./made_up
 import ../testing/sketch { sketch }
+import ../testing/small_calendars { SmallCalendar, minimum_for, small_calendar, span_within }
 
 data Use { room: Room, span: Span }
 

@@ -1,8 +1,8 @@
 import random
-import ../testing/small_calendars { small_calendar }
 import ./made_up
+import ../testing/files { header }
+import ../testing/small_calendars { small_calendar }
 
-const header = "kind,name,room,arrival,nights,source,chose_room\n"
 const first_stay = "stay,Ito,fern,2026-01-10,3,phone,yes\n"
 
 fn problem(text: Str) -> Text {

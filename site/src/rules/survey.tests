@@ -1,9 +1,9 @@
 import random
 import ./calendar { Stay }
-import ../testing/small_calendars { SmallCalendar, small_calendar, minimum_for }
 import ./dates { Span }
 import ./made_up
 import ../testing/sketch { sketch }
+import ../testing/small_calendars { SmallCalendar, minimum_for, small_calendar }
 
 test "a census counts only the rooms and the nights that it's given" {
   survey = Survey.of(sketch(["aa.bb#..c", "ddd......", "eeeeeeeee"]), Minimums {})

@@ -4,13 +4,11 @@ import test_tabs { BrowserTab, css, open_tab, role, wait }
 import ../rules/house { Minimum }
 import ../rules/inquiries { Inquiry }
 import ../rules/sheet
-import ../testing/sample { drawn, open_books, open_sample, sample_books, select }
-import ../views/nights_dialog { change_nights, pair_file }
-import ../views/plan_tab { drop_file }
+import ../testing/files { pair_file }
+import ../testing/page { change_nights, money, offer_rows, open_books, says, select }
+import ../testing/sample { drawn, open_sample, sample_books }
 
 with test_tabs
-
-fn money(tab: BrowserTab) -> Text { tab.texts(css(".amount")).join("") }
 
 fn book_weeks(tab: BrowserTab) {
   select(tab, "Weeks")
@@ -166,8 +164,6 @@ test "unsaved changes are saved with the next change that fits" {
 const unsaved = "Your changes couldn't be saved on this device."
 const gone = "Another tab has saved the books, so this tab's unsaved changes are gone."
 
-fn says(tab: BrowserTab, message: Str) -> Bool { tab.has_text(css("body"), message) }
-
 test "a file that another tab opens wins over a change that couldn't be saved" {
   set_time_limit(120s)
   first = open_tab("/")
@@ -176,7 +172,7 @@ test "a file that another tab opens wins over a change that couldn't be saved" {
   expect money(first) == "€17,275" and says(first, unsaved)
   first.set_storage_full(false)
   second = open_tab("/")
-  drop_file(second, pair_file)
+  offer_rows(second, pair_file)
 
   // The message has to wait for me to come back from the other tab.
   wait(1m)
@@ -203,7 +199,7 @@ test "the notice of a failed save doesn't cover the news that the changes are go
 test "undoing a change that couldn't be saved doesn't erase another tab's work" {
   set_time_limit(120s)
   first = open_tab("/")
-  drop_file(first, pair_file)
+  offer_rows(first, pair_file)
   second = open_tab("/")
   first.set_storage_full(true)
   for button in ["Data", "Start over", "Replace"] { first.click(button) }
@@ -431,7 +427,7 @@ test "whatever the page says it has done is saved, even if that leaves the year 
   saved = tab.stored(:local, "books") else ""
   rows = sheet.write(sample_books()).cut('\n').1 else ""
   for _ in 0..2 {
-    drop_file(tab, rows)
+    offer_rows(tab, rows)
     tab.click("Replace")
   }
 
@@ -448,7 +444,7 @@ test "whatever the page says it has done is saved, even if that leaves the year 
   var expected = saved
   match way {
     "the same file" => {
-      drop_file(tab, rows)
+      offer_rows(tab, rows)
       tab.click("Replace")
     }
     "Spring minimum" => {

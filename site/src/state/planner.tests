@@ -2,29 +2,23 @@
 import json
 import random
 import test_tabs { BrowserTab, css, in_row, open_tab }
-import ../testing/plan_cases { crowded_summer }
-import ../testing/sample { open_books, sample_books, select }
-import ../views/nights_dialog { change_nights }
-import ../views/plan_tab {
-  drop_file, gap_file, no_change, open_plan, outcome, roof_file, search, set_period, withdrawn,
+import ../testing/files { gap_file, roof_file }
+import ../testing/page {
+  change_nights, download_year, last_download, money, offer_rows, open_books, open_rows, select,
 }
+import ../testing/plan_cases { crowded_summer }
+import ../testing/plan_page { no_change, outcome, search, set_period, withdrawn }
+import ../testing/sample { sample_books }
 
 with test_tabs
 
 // The money won, the bookings, the moves and the stranded money.
 fn figures(tab: BrowserTab) -> Text { tab.texts(css("#details dd")).join(" | ") }
 
-fn money(tab: BrowserTab) -> Text { tab.texts(css(".amount")).join("") }
-
 fn passed_over(tab: BrowserTab) -> List<Text> { tab.texts(css(".passed-over li")) }
 
 fn offers_plan(tab: BrowserTab) -> List<Bool> {
   ["Keep this plan", "Download the plan"].map(button => tab.is_visible(button))
-}
-
-fn last_download(tab: BrowserTab) -> List<Text> {
-  text = tab.downloads().last()?.body.utf8_lossy() else panic("nothing was downloaded")
-  (text.strip_prefix("\u{feff}") else panic("Excel needs the mark")).lines().map(it => Text(it))
 }
 
 test "the first year's plan ignores the filters, and is kept as one step of Undo" {
@@ -67,7 +61,7 @@ test "the first year's plan follows the period and the box" {
 }
 
 test "the roof file's plan books two in place of the biggest, and can be downloaded and kept" {
-  tab = open_plan(roof_file)
+  tab = open_rows(roof_file, list: "Plan")
   _ = search(tab)
   expect figures(tab) == "€1,550 | 2 | 0 | €0 → €570" and offers_plan(tab) == [true, true]
   expect tab.is_visible("The year's stranded nights: 0 → 3")
@@ -81,9 +75,7 @@ test "the roof file's plan books two in place of the biggest, and can be downloa
 
   tab.click("Keep this plan")
   expect money(tab) == "€570" and offers_plan(tab) == [false, false]
-  tab.click("Data")
-  tab.click("Download CSV")
-  expect last_download(tab)[1..8] == [
+  expect download_year(tab)[1..8] == [
     "stay,Ada,hayloft,2026-07-02,4,phone,yes",
     "stay,Ben,hayloft,2026-07-17,4,phone,yes",
     "stay,Di,hayloft,2026-07-06,4,website,no",
@@ -102,7 +94,7 @@ fn booked(tab: BrowserTab) -> List<Text> {
 }
 
 test "unticking an inquiry finds the plan without it, and ticking it again brings it back" {
-  tab = open_plan(roof_file)
+  tab = open_rows(roof_file, list: "Plan")
   _ = search(tab)
   tab.click(di)
   expect booked(tab) == ["Cy"] and figures(tab) == "€1,360 | 1 | 0 | €0 → €760"
@@ -115,7 +107,7 @@ test "unticking an inquiry finds the plan without it, and ticking it again bring
 }
 
 test "an unticked inquiry stays out while others are booked, and through Undo" {
-  tab = open_plan(roof_file)
+  tab = open_rows(roof_file, list: "Plan")
   _ = search(tab)
   tab.click(di)
   _ = outcome(tab)
@@ -146,7 +138,7 @@ fn book_by_hand(tab: BrowserTab, guest: Str) {
 
 test "an unticked inquiry that's booked by hand comes back unticked, whoever else was unticked" {
   set_time_limit(120s)
-  tab = open_plan(three_file)
+  tab = open_rows(three_file, list: "Plan")
   expect search(tab) == "The best plan wins €2,190, with 3 bookings and 0 moves."
   tab.click(di)
   book_by_hand(tab, "Di")
@@ -169,7 +161,7 @@ test "whatever is booked, undone or redone, a plan books just the inquiries that
   var is_refused = [true; 3]
   var past = List<[Bool; 3]>(), future = List<[Bool; 3]>()
   var ticks_with_one_away = 0
-  tab = open_plan(three_file)
+  tab = open_rows(three_file, list: "Plan")
   _ = search(tab)
   for _ in 0..70 {
     who = rng.below(3)
@@ -226,7 +218,7 @@ test "of two inquiries that are alike, as many are left out as are still unticke
   )
 
   row = three_file.lines()[0]
-  tab = open_plan("{row}\n{row}")
+  tab = open_rows("{row}\n{row}", list: "Plan")
   _ = search(tab)
   for step in script.words() {
     (action, counts) = step.cut(':')
@@ -250,7 +242,7 @@ test "of two inquiries that are alike, as many are left out as are still unticke
 }
 
 test "an inquiry stays unticked if another tab's work stops the year from being replaced" {
-  tab = open_plan(three_file)
+  tab = open_rows(three_file, list: "Plan")
   _ = search(tab)
   tab.click(di)
   theirs = (tab.stored(:local, "books") else "").replace(`"summer":4`, `"summer":3`)
@@ -272,7 +264,7 @@ fn choices(tab: BrowserTab) -> (Text, Text, Bool, Bool) {
 
 test "the choices outlast a change to the year, but not its replacement or a reload" {
   set_time_limit(120s)
-  tab = open_plan(roof_file)
+  tab = open_rows(roof_file, list: "Plan")
   set_period(tab, "2026-07-01", "2026-07-31")
   tab.click("Also close gaps")
   _ = search(tab)
@@ -284,12 +276,12 @@ test "the choices outlast a change to the year, but not its replacement or a rel
 
   match each("the same file", "another tab", "undo", "reload") {
     "the same file" => {
-      drop_file(tab, roof_file)
+      offer_rows(tab, roof_file)
       tab.click("Replace")
     }
     "another tab" => {
       other = open_tab("/")
-      drop_file(other, "{roof_file}\nstay,Gus,fern,2026-03-01,3,phone,no")
+      offer_rows(other, "{roof_file}\nstay,Gus,fern,2026-03-01,3,phone,no")
       other.click("Replace")
     }
     "undo" => tab.click("Undo the last change")
@@ -316,7 +308,7 @@ fn give_ada(tab: BrowserTab, nights: Str) {
 
 test "changing a stay's nights withdraws the plan, and keeps the choices through Undo and Redo" {
   set_time_limit(120s)
-  tab = open_plan(roof_file.replace("\nrefused,Flo,loft,2026-07-14,3,phone,", ""))
+  tab = open_rows(roof_file.replace("\nrefused,Flo,loft,2026-07-14,3,phone,", ""), list: "Plan")
   choose_july(tab)
   _ = search(tab)
   give_ada(tab, "4")
@@ -337,7 +329,7 @@ test "changing a stay's nights withdraws the plan, and keeps the choices through
 
 test "another tab's change of nights keeps the choices, and whoever was left out" {
   set_time_limit(120s)
-  tab = open_plan(roof_file)
+  tab = open_rows(roof_file, list: "Plan")
   other = open_tab("/")
   choose_july(tab)
   _ = search(tab)
@@ -354,10 +346,10 @@ test "another tab's change of nights keeps the choices, and whoever was left out
 test "a file that differs only in someone's nights is another year, in every tab and through Undo" {
   set_time_limit(120s)
   (was, now) = each(("07-02,4", "07-02,5"), ("07-07,7", "07-07,6"))
-  tab = open_plan(roof_file)
+  tab = open_rows(roof_file, list: "Plan")
   other = open_tab("/")
   choose_july(tab)
-  drop_file(other, roof_file.replace(was, now))
+  offer_rows(other, roof_file.replace(was, now))
   other.click("Replace")
   expect choices(tab) == usual_choices
 
@@ -373,11 +365,11 @@ test "a file that differs only in someone's nights is another year, in every tab
 test "another tab's file is compared with the nights on show, and not those that the year came with" {
   set_time_limit(120s)
   (nights, expected) = each(("5", july_choices), ("4", usual_choices))
-  tab = open_plan(roof_file)
+  tab = open_rows(roof_file, list: "Plan")
   other = open_tab("/")
   choose_july(tab)
   give_ada(tab, "5")
-  drop_file(other, roof_file.replace("07-02,4", "07-02,{nights}"))
+  offer_rows(other, roof_file.replace("07-02,4", "07-02,{nights}"))
   other.click("Replace")
   expect choices(tab) == expected
 }
@@ -393,7 +385,7 @@ test "a year that was saved with no edition opens, and is told apart by its gues
 }
 
 test "an inquiry that arrives outside the period is neither booked nor listed" {
-  tab = open_plan(roof_file)
+  tab = open_rows(roof_file, list: "Plan")
   set_period(tab, "2026-07-07", "2026-12-31")
   _ = search(tab)
   expect figures(tab) == "€1,360 | 1 | 0 | €0 → €760"
@@ -404,7 +396,7 @@ test "an inquiry that arrives outside the period is neither booked nor listed" {
 }
 
 test "a plan may only close a gap" {
-  tab = open_plan(gap_file)
+  tab = open_rows(gap_file, list: "Plan")
   set_period(tab, "2026-07-10", "2026-07-10")
   _ = search(tab)
   expect figures(tab) == "€0 | 0 | 1 | €380 → €0"
@@ -413,7 +405,7 @@ test "a plan may only close a gap" {
 }
 
 test "another tab's change withdraws the plan" {
-  tab = open_plan(roof_file)
+  tab = open_rows(roof_file, list: "Plan")
   other = open_tab("/")
   _ = search(tab)
   other.type("Summer minimum", "3 nights")
@@ -423,7 +415,7 @@ test "another tab's change withdraws the plan" {
 }
 
 test "a plan isn't kept over work that this tab hasn't yet heard of" {
-  tab = open_plan(roof_file)
+  tab = open_rows(roof_file, list: "Plan")
   _ = search(tab)
   theirs = (tab.stored(:local, "books") else "").replace(`"summer":4`, `"summer":3`)
   tab.store(:local, "books", theirs, is_heard: false)
@@ -447,7 +439,7 @@ test "a crowded period gets advice and no plan, and a shorter one gets its plan"
 test "a stay that's far off doesn't make June too crowded" {
   set_time_limit(120s)
   june = List.filled_by(26, i => "refused,G,garden,2026-06-01,{4 + i},phone,\n").join("")
-  tab = open_plan("{june}stay,Zed,fern,{each("2026-12-01", "2026-07-15")},3,phone,no")
+  tab = open_rows("{june}stay,Zed,fern,{each("2026-12-01", "2026-07-15")},3,phone,no", list: "Plan")
   expect search(tab) == "The best plan wins €14,765, with 4 bookings and 0 moves."
   expect figures(tab) == "€14,765 | 4 | 0 | €0 → €0"
 }

@@ -1,8 +1,8 @@
 // A year that's small enough for the page tests to work out its figures by hand.
-import json
-import test_tabs { BrowserTab, css, open_blank_tab }
+import test_tabs { BrowserTab, css }
 import ../rules/books { Books }
 import ../rules/inquiries { Inquiry }
+import ./page { open_books, select }
 import ./sketch { asks, sketch }
 
 // The picture runs from Monday, February 23, to Sunday, March 8. Spring begins on its seventh
@@ -34,13 +34,6 @@ pub fn sample_books() -> Books {
   Books { calendar: sketch(rows, first: first), refused }
 }
 
-pub fn open_books(books: Books) -> BrowserTab {
-  tab = open_blank_tab()
-  tab.store(:local, "books", json.encode(books))
-  tab.visit("/")
-  tab
-}
-
 // Opens another picture of the same fortnight, and selects an inquiry for a garden room.
 pub fn open_case(picture: [Str], from: Int, to: Int) -> BrowserTab {
   refused: List<Inquiry> = [asks("Ng", from, to, first: first)]
@@ -48,8 +41,6 @@ pub fn open_case(picture: [Str], from: Int, to: Int) -> BrowserTab {
   select(tab, "Ng")
   tab
 }
-
-pub fn select(tab: BrowserTab, guest: Str) { tab.click(css(".row-link", showing: guest)) }
 
 pub fn open_sample() -> BrowserTab { open_books(sample_books()) }
 

@@ -1,26 +1,19 @@
 import json
 import test_tabs { BrowserTab, css, open_tab, role, wait }
-import ../testing/sample { drawn, open_sample, sample_books, select }
-import ./nights_dialog { pair_file }
+import ../testing/files { header, pair_file }
+import ../testing/page {
+  download_year, drop_file, last_download, money, offer_rows, open_rows, select,
+}
+import ../testing/sample { drawn, open_sample, sample_books }
 
 with test_tabs
-
-const header = "kind,name,room,arrival,nights,source,chose_room\n"
-
-fn money(tab: BrowserTab) -> Text { tab.texts(css(".amount")).join("") }
-
-fn open_file(tab: BrowserTab, contents: [u8]) {
-  tab.add_file("year.csv", "text/csv", contents)
-  tab.drop_files(css(".drop-zone"), ["year.csv"])
-}
 
 test "a file replaces the year, and clears the filters and the selection" {
   tab = open_sample()
   tab.click("Garden double: €80")
   select(tab, "Weeks")
-  tab.click("Data")
   rows = "stay,Ito,tern,2026-02-23,2,phone,yes\nstay,Ng,tern,2026-02-26,2,tour,yes\n"
-  open_file(tab, (header + rows).bytes)
+  offer_rows(tab, rows)
   tab.click("Replace")
   expect not tab.is_visible(role(:dialog)) and tab.is_visible("Could they have stayed?")
   expect money(tab) == "€110" and drawn(tab, css(".gap[data-cause=source]")) == "Tern 2..3"
@@ -30,14 +23,13 @@ test "a file replaces the year, and clears the filters and the selection" {
 
 test "a bad file changes nothing, and a good one can follow it" {
   tab = open_sample()
-  tab.click("Data")
-  open_file(tab, "{header}stay,Ito,attic,2026-02-23,2,phone,no\n".bytes)
+  offer_rows(tab, "stay,Ito,attic,2026-02-23,2,phone,no\n")
   expect tab.has_text(css("dialog .alert"), "In row 2, its room has to be one of fern,")
-  open_file(tab, [0xff, 0xfe, 0x00])
+  drop_file(tab, [0xff, 0xfe, 0x00])
   expect tab.has_text(css("dialog .alert"), "isn't UTF-8 text") and money(tab) == "€525"
 
   // A year with nothing in it is all open for sale.
-  open_file(tab, header.bytes)
+  drop_file(tab, header.bytes)
   tab.click("Replace")
   expect money(tab) == "€0" and tab.texts(css(".key b")) == ["3,285", "0", "0", "0", "3,285"]
 }
@@ -71,9 +63,8 @@ test "starting over brings back the first year" {
 test "a file that names no minimums keeps those that are being tried" {
   tab = open_sample()
   tab.type("Winter minimum", "5 nights")
-  tab.click("Data")
   rows = "stay,Ito,tern,2026-01-03,2,phone,yes\nstay,Ng,tern,2026-01-08,2,tour,yes\n"
-  open_file(tab, (header + rows).bytes)
+  offer_rows(tab, rows)
   tab.click("Replace")
 
   // The gap runs from Monday to Wednesday.
@@ -81,16 +72,8 @@ test "a file that names no minimums keeps those that are being tried" {
 }
 
 // This strands 260 euros, on 14 and 15 July.
-fn my_file(ada: Str = "2026-07-10", ben: Str = "2026-07-16") -> Text {
-  "{header}stay,Ada,fern,{ada},4,phone,no\nstay,Ben,fern,{ben},4,phone,yes\n"
-}
-
-// Opens a file in a fresh browser, where the first year is on show.
-fn open_fresh(file: Str) -> BrowserTab {
-  tab = open_tab("/")
-  tab.click("Data")
-  open_file(tab, file.bytes)
-  tab
+fn my_rows(ada: Str = "2026-07-10", ben: Str = "2026-07-16") -> Text {
+  "stay,Ada,fern,{ada},4,phone,no\nstay,Ben,fern,{ben},4,phone,yes\n"
 }
 
 fn is_asking(tab: BrowserTab) -> Bool { tab.is_visible(css("[role=alertdialog]")) }
@@ -106,11 +89,11 @@ fn minimums(tab: BrowserTab) -> Text {
 // Asks for another year in one of the three ways.
 fn ask_by(tab: BrowserTab, way: Str) {
   tab.click("Data")
-  if way == "file" { open_file(tab, header.bytes) } else { tab.click(way) }
+  if way == "file" { drop_file(tab, header.bytes) } else { tab.click(way) }
 }
 
 test "my year outlasts Cancel and a reload, and Undo brings it back after Replace" {
-  tab = open_fresh(my_file())
+  tab = open_rows(my_rows())
   expect not is_asking(tab) and money(tab) == "€260" and tab.is_visible("Ada")
   ask_by(tab, "Make up another year")
   expect asks_about(tab, "2 stays and 0 refused inquiries")
@@ -149,7 +132,7 @@ test "Undo brings a replaced year back, except after something that the question
     "a failed save",
   )
 
-  tab = open_fresh(header + pair_file)
+  tab = open_rows(pair_file)
   ask_by(tab, "Start over")
   is_named = tab.has_text(css("#at-stake"), event)
   tab.click("Replace")
@@ -201,7 +184,7 @@ test "the first year goes without a question, even if it was changed and changed
 }
 
 test "the first year goes without a question after starting over too" {
-  tab = open_fresh(my_file())
+  tab = open_rows(my_rows())
   ask_by(tab, "Start over")
   tab.click("Replace")
   ask_by(tab, "file")
@@ -209,21 +192,21 @@ test "the first year goes without a question after starting over too" {
 }
 
 test "downloading first leaves the question open, and the download is a whole backup" {
-  tab = open_fresh(my_file())
+  tab = open_rows(my_rows())
   tab.type("Summer minimum", "2 nights")
   expect money(tab) == "€0"
   ask_by(tab, "Start over")
   tab.click("Download it first")
   saved = tab.downloads()[0].body
   expect is_asking(tab)
-    and saved.utf8_lossy().lines()[3..] == [
+    and last_download(tab)[3..] == [
       "minimum,winter,,,2,,", "minimum,spring,,,3,,", "minimum,summer,,,2,,",
       "minimum,autumn,,,2,,",
     ]
   tab.click("Replace")
   expect minimums(tab) == "2 3 4 2"
   tab.click("Data")
-  open_file(tab, saved)
+  drop_file(tab, saved)
   expect not is_asking(tab) and minimums(tab) == "2 3 2 2" and money(tab) == "€0"
 }
 
@@ -231,8 +214,7 @@ test "a file's minimums come and go with its stays, in one step of Undo" {
   tab = open_tab("/")
   tab.type("Spring minimum", "6 nights")
   before = tab.stored(:local, "books")
-  tab.click("Data")
-  open_file(tab, "{my_file()}minimum,Winter,,,5,,\n".bytes)
+  offer_rows(tab, "{my_rows()}minimum,Winter,,,5,,\n")
   expect asks_about(tab, "476 stays and 121 refused inquiries") and minimums(tab) == "2 6 4 2"
   tab.click("Replace")
   expect minimums(tab) == "5 6 4 2" and tab.texts(css(".stay")) == ["Ada", "Ben"]
@@ -241,14 +223,14 @@ test "a file's minimums come and go with its stays, in one step of Undo" {
 }
 
 test "a bad minimum gets its error, with no question and no change" {
-  tab = open_fresh(my_file())
+  tab = open_rows(my_rows())
   saved = tab.stored(:local, "books")
   tab.click("Data")
   for (rows, row) in [
     ("minimum,summer,,,8,,\n", 4),
     ("minimum,summer,,,3,,\nminimum,summer,,,3,,\n", 5),
   ] {
-    open_file(tab, (my_file() + rows).bytes)
+    drop_file(tab, (header + my_rows() + rows).bytes)
     expect tab.has_text(css("dialog .alert"), "Nothing was changed. In row {row}, ")
     expect not is_asking(tab)
       and minimums(tab) == "2 3 4 2"
@@ -257,7 +239,7 @@ test "a bad minimum gets its error, with no question and no change" {
 }
 
 test "the question closes when another tab changes the year" {
-  first = open_fresh(my_file())
+  first = open_rows(my_rows())
   second = open_tab("/")
   ask_by(first, "Start over")
   expect is_asking(first)
@@ -300,7 +282,7 @@ test "the question closes when a toast's Undo changes the year" {
 test "a file that was canceled can be chosen again" {
   tab = open_sample()
   tab.click("Data")
-  tab.add_file("mine.csv", "text/csv", my_file().bytes)
+  tab.add_file("mine.csv", "text/csv", (header + my_rows()).bytes)
   for answer in ["Cancel", "Replace"] {
     tab.type(css("input[type=file]"), "mine.csv")
     tab.click(answer)
@@ -317,25 +299,21 @@ test "a spreadsheet's dates open just the same, and are downloaded in the standa
     ("2026-07-10", "16-07-2026"),
   )
 
-  tab = open_fresh(my_file(ada: ada, ben: ben))
+  tab = open_rows(my_rows(ada: ada, ben: ben))
   expect money(tab) == "€260"
-  tab.click("Data")
-  tab.click("Download CSV")
-  expect tab.downloads()[0].body.utf8_lossy().lines()[1..3] == my_file().lines()[1..]
+  expect download_year(tab)[1..3] == my_rows().lines().map(it => Text(it))
 }
 
 test "a date that could be either is refused, unless it's the same both ways" {
-  tab = open_fresh(my_file(ada: "7/10/2026"))
+  tab = open_rows(my_rows(ada: "7/10/2026"))
   expect money(tab) == "€28,720"
     and tab.texts(css("dialog .alert")) == [
       "Nothing was changed. In row 2, its arrival could be 10 July or 7 October, so write it in the form 2026-07-31.",
     ]
 
-  open_file(tab, my_file(ada: "7/7/2026").bytes)
+  drop_file(tab, (header + my_rows(ada: "7/7/2026")).bytes)
   expect money(tab) == "€0"
-  tab.click("Data")
-  tab.click("Download CSV")
-  expect tab.downloads()[0].body.contains("Ada,fern,2026-07-07,")
+  expect download_year(tab)[1].contains("Ada,fern,2026-07-07,")
 }
 
 test "a date that isn't real is refused at its row, where a phone shows the error" {
@@ -347,7 +325,7 @@ test "a date that isn't real is refused at its row, where a phone shows the erro
     ("31/6/2026", "2026-07-25", 2),
     ("7/16/25", "2026-07-25", 2),
   ] {
-    open_file(tab, my_file(ada: ada, ben: ben).bytes)
+    drop_file(tab, (header + my_rows(ada: ada, ben: ben)).bytes)
     expect tab.has_text(css("dialog .alert"), "In row {row}, its arrival")
     error = tab.bounding_box(css("dialog .alert"))
     expect error.y + error.height < 700.0 and not is_asking(tab) and money(tab) == "€525"

@@ -1,11 +1,10 @@
-import test_tabs { BrowserTab, css }
+import test_tabs { css }
 import ../rules/dates { Span }
 import ../rules/inquiries { Inquiry }
-import ../testing/sample { open_books, open_case, open_sample, sample_books, select }
+import ../testing/page { open_books, select, verdict }
+import ../testing/sample { open_case, open_sample, sample_books }
 
 with test_tabs
-
-fn verdict(tab: BrowserTab) -> Text { tab.texts(css(".verdict")).join("") }
 
 test "the refused inquiries are listed with their verdicts, and follow the season and the room type" {
   tab = open_sample()

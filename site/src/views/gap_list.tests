@@ -1,12 +1,11 @@
-import test_tabs { BrowserTab, css }
+import test_tabs { css }
 import ../rules/books { Books }
 import ../rules/house { Minimums }
+import ../testing/page { open_books, select, verdict }
+import ../testing/sample { drawn, open_sample }
 import ../testing/sketch { sketch }
-import ../testing/sample { drawn, open_books, open_sample, select }
 
 with test_tabs
-
-fn verdict(tab: BrowserTab) -> Text { tab.texts(css(".verdict")).join("") }
 
 test "the gaps are listed dearest first, and follow the filters" {
   tab = open_sample()

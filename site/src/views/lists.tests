@@ -1,7 +1,8 @@
 import test_tabs { css, wait }
 import ../rules/books { Books }
+import ../testing/page { open_books }
+import ../testing/sample { open_sample }
 import ../testing/sketch { sketch }
-import ../testing/sample { open_books, open_sample }
 
 with test_tabs
 

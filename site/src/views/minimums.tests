@@ -1,5 +1,6 @@
 import test_tabs { css }
-import ../testing/sample { open_sample, select }
+import ../testing/page { money, select }
+import ../testing/sample { open_sample }
 
 with test_tabs
 
@@ -7,13 +8,13 @@ test "a gentler minimum frees its gaps, and lets a short inquiry in" {
   tab = open_sample()
   select(tab, "Brief")
   tab.type("Spring minimum", "2 nights")
-  expect tab.texts(css(".amount")) == ["€205"]
+  expect money(tab) == "€205"
   expect tab.is_visible("Hayloft is free, without moving anyone.")
   expect tab.texts(css(".months span"))[2] == "March minimum stay 2 nights"
   tab.click("Undo")
-  expect tab.value("Spring minimum") == "3" and tab.texts(css(".amount")) == ["€525"]
+  expect tab.value("Spring minimum") == "3" and money(tab) == "€525"
   tab.click("Redo")
-  expect tab.value("Spring minimum") == "2" and tab.texts(css(".amount")) == ["€205"]
+  expect tab.value("Spring minimum") == "2" and money(tab) == "€205"
 }
 
 test "a stricter minimum strands more" {
@@ -21,7 +22,7 @@ test "a stricter minimum strands more" {
 
   // Hayloft's last three nights go too. They're a Friday, a Saturday and a Sunday.
   tab.type("Spring minimum", "4 nights")
-  expect tab.texts(css(".amount")) == ["€{(525 + 175 + 175 + 160).with_commas()}"]
+  expect money(tab) == "€{(525 + 175 + 175 + 160).with_commas()}"
 }
 
 test "a selected gap that the new minimum frees is no longer shown" {
@@ -44,7 +45,7 @@ test "a shuffle is previewed and kept under the minimums that are being tried" {
   tab.reload()
 
   // Of the 1,035 euros that this minimum strands, only Fern's 80 are freed.
-  expect tab.value("Spring minimum") == "4" and tab.texts(css(".amount")) == ["€955"]
+  expect tab.value("Spring minimum") == "4" and money(tab) == "€955"
   expect tab.texts(css(".key b")) == previewed
 }
 

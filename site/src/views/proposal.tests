@@ -1,8 +1,9 @@
 import test_tabs { BrowserTab, css, open_tab, wait }
 import ../rules/books { Books }
+import ../testing/page { money, open_books, select }
+import ../testing/plan_page { search }
+import ../testing/sample { drawn, open_case, open_sample, row_at }
 import ../testing/sketch { asks, sketch }
-import ../testing/sample { drawn, open_books, open_case, open_sample, row_at, select }
-import ./plan_tab { search }
 
 with test_tabs
 
@@ -44,7 +45,7 @@ test "a preview recounts the calendar, but doesn't change the books" {
   expect tab.is_visible("The year's stranded nights: 4 → 3")
   tab.click("After")
   expect tab.texts(css(".key b")) == ["3,285", "34", "3,229", "3", "19"]
-  expect tab.count(css(".gap")) == 2 and tab.texts(css(".amount")) == ["€525"]
+  expect tab.count(css(".gap")) == 2 and money(tab) == "€525"
   expect tab.count(css(".overview .light")) == 3
 
   // The preview doesn't carry over to the next selection.
