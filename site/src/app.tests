@@ -1,6 +1,7 @@
 import test_tabs { css, open_tab, role }
 import ./rules/books { Books }
-import ./testing/page { money, open_books, select }
+import ./testing/files { week_file }
+import ./testing/page { money, open_books, open_rows, select }
 import ./testing/plan_page { search }
 import ./testing/sample { open_sample }
 import ./testing/sketch { sketch }
@@ -99,4 +100,18 @@ test "nothing breaks under random use that begins with a plan" {
 test "nothing breaks under random use" {
   set_time_limit(120s)
   open_sample().run_random_steps(150)
+}
+
+test "the README's example runs as it's shown" {
+  tab = open_rows(week_file)
+  expect money(tab) == "€410" and tab.texts(css(".cause strong")) == ["€0", "€0", "€410"]
+  expect tab.is_visible("stranded at list prices, on 2 nights in 1 gap too short to sell")
+  expect tab.texts(css("tbody td:not(:first-child)")) == ["€1,360", "Shuffle fits"]
+  select(tab, "Di")
+  expect tab.texts(css(".moves li")) == ["1 Ben Hayloft → Belfry 12–16 Jul"]
+  tab.click("Book Di in")
+  expect money(tab) == "€0"
+  tab.click("Undo")
+  tab.click("Plan")
+  expect search(tab) == "The best plan wins €1,360, with 1 booking and 1 move."
 }

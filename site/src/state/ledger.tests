@@ -4,8 +4,8 @@ import test_tabs { BrowserTab, css, open_tab, role, wait }
 import ../rules/house { Minimum }
 import ../rules/inquiries { Inquiry }
 import ../rules/sheet
-import ../testing/files { pair_file }
-import ../testing/page { change_nights, money, offer_rows, open_books, says, select }
+import ../testing/files { pair_file, week_file }
+import ../testing/page { change_nights, money, offer_rows, open_books, open_rows, says, select }
 import ../testing/sample { drawn, open_sample, sample_books }
 
 with test_tabs
@@ -350,6 +350,16 @@ test "the page says so if the saved year can't be read" {
   tab.store(:local, "books", `{"calendar":`)
   tab.reload()
   expect tab.has_text(css("main"), unreadable)
+}
+
+test "an open tab keeps its own year when the saved one becomes unreadable" {
+  tab = open_rows(week_file)
+  tab.store(:local, "books", "\{")
+  expect says(tab, unreadable) and money(tab) == "€410"
+  tab.type("Winter minimum", "3 nights")
+  expect not says(tab, unreadable)
+  tab.reload()
+  expect money(tab) == "€410" and tab.stored(:local, "books.unread") == "\{"
 }
 
 test "whatever is wrong with the saved year, it's announced, and kept when it's replaced" {

@@ -4,7 +4,7 @@ import random
 import test_tabs { BrowserTab, css, in_row, open_tab }
 import ../testing/files { gap_file, roof_file }
 import ../testing/page {
-  change_nights, download_year, last_download, money, offer_rows, open_books, open_rows, select,
+  change_nights, download_year, last_download, money, offer_rows, open_books, open_rows,
 }
 import ../testing/plan_cases { crowded_summer }
 import ../testing/plan_page { no_change, outcome, search, set_period, withdrawn }
@@ -42,6 +42,22 @@ test "the first year's plan ignores the filters, and is kept as one step of Undo
   expect search(tab) == no_change and offers_plan(tab) == [false, false]
   tab.click("Undo the last change")
   expect money(tab) == "€28,720" and tab.is_disabled("Undo the last change")
+}
+
+test "of the first year's equally good plans, it's always the same one that's shown" {
+  set_time_limit(120s)
+  tab = open_tab("/")
+  tab.click("Plan")
+  _ = search(tab)
+  tab.click("Download the plan")
+  rows = last_download(tab)[1..]
+  expect rows.size == 126 and rows[0] == "move,Bose,2026-01-11,2,tern,puffin"
+  expect rows[125] == "move,Ivanova,2026-12-25,2,hayloft,belfry"
+  bookings = rows.map(row => row.split(',').list()).filter(cells => cells[0] == "book")
+  expect bookings.map(cells => "{cells[1]} {cells[5]}") == [
+    "Baptiste fern", "Ryan tern", "Weber puffin", "Mehta heather", "Mbeki puffin", "Jansen puffin",
+    "Petrov puffin", "Saito heather", "Evans puffin", "Jansen curlew", "Okafor hayloft",
+  ]
 }
 
 test "the first year's plan follows the period and the box" {
@@ -129,9 +145,11 @@ const three_file = """
 
 fn left_out_names(tab: BrowserTab) -> List<Text> { tab.texts(css(".left-out-list b")) }
 
+// Books the first inquiry on the list that's from this guest.
 fn book_by_hand(tab: BrowserTab, guest: Str) {
   tab.click(css("[role=tab]", showing: "Refused inquiries"))
-  select(tab, guest)
+  row = tab.texts(css(".row-link b")).find(guest) else panic("{guest} isn't on the list")
+  tab.click(css(":nth-child({row + 1} of tr:has(.row-link)) .row-link"))
   tab.click("Book {guest} in")
   tab.click("Plan")
 }
@@ -225,11 +243,7 @@ test "of two inquiries that are alike, as many are left out as are still unticke
     match action {
       "untick" => tab.click(in_row("1", di))
       "tick" => tab.click(css(".left-out-list label:first-of-type input"))
-      "book" => {
-        tab.click(css("[role=tab]", showing: "Refused inquiries"))
-        tab.click(css(":nth-child(1 of tr:has(.row-link)) .row-link"))
-        for button in ["Book Di in", "Plan"] { tab.click(button) }
-      }
+      "book" => book_by_hand(tab, "Di")
       "keep" => tab.click("Keep this plan")
       "undo" => tab.click("Undo the last change")
       else => tab.click("Redo")
@@ -239,6 +253,30 @@ test "of two inquiries that are alike, as many are left out as are still unticke
     expect counts == "{left_out_names(tab).size}{booked(tab).size}"
     if booked(tab).size == 1 { expect summary.contains("€760, with 1 booking ") }
   }
+}
+
+test "another tab books the copy that Undo brought back, unless this tab has made a swap since" {
+  set_time_limit(120s)
+  has_swapped = each(false, true)
+  twin = three_file.lines()[0]
+  tab = open_rows("{twin}\n{twin}\n{gap_file.replace("hayloft", "fern")}", list: "Plan")
+  tab.click("Also close gaps")
+  for _ in 0..2 {
+    _ = search(tab)
+    tab.click(in_row("1", di))
+  }
+
+  // Undo brings back an unticked copy, beside one that has been ticked again.
+  book_by_hand(tab, "Di")
+  tab.click(css(".left-out-list input"))
+  tab.click("Undo the last change")
+  if has_swapped {
+    for button in ["Gap in Fern on 14 Jul", "Make the swap"] { tab.click(button) }
+  }
+
+  expect left_out_names(tab) == ["Di"]
+  book_by_hand(open_tab("/"), "Di")
+  expect left_out_names(tab).size == Int(has_swapped)
 }
 
 test "an inquiry stays unticked if another tab's work stops the year from being replaced" {
@@ -360,6 +398,29 @@ test "a file that differs only in someone's nights is another year, in every tab
     other.click(button)
     expect choices(tab) == usual_choices and choices(other) == usual_choices
   }
+}
+
+test "a file that differs only in a closure's nights isn't another year for other tabs or Undo" {
+  set_time_limit(120s)
+  rows = """
+    closed,Roof,belfry,2026-07-01,31,,
+    stay,Ada,hayloft,2026-07-02,4,phone,yes
+    refused,Di,loft,2026-07-06,4,website,
+    """
+
+  first = open_rows(rows, list: "Plan")
+  second = open_tab("/")
+  second.click("Plan")
+  second.type("From", "2026-07-01")
+  second.click("Also close gaps")
+  _ = search(second)
+  second.click(di)
+  offer_rows(first, rows.replace("07-01,31", "07-01,3"))
+  first.click("Replace")
+  expect choices(second) == ("2026-07-01", "2026-12-31", false, true)
+  first.type("From", "2026-07-03")
+  first.click("Undo the last change")
+  expect first.value("From") == "2026-07-03"
 }
 
 test "another tab's file is compared with the nights on show, and not those that the year came with" {

@@ -22,3 +22,12 @@ pub const roof_file = """
   refused,Eve,loft,2026-07-10,4,agency,
   refused,Flo,loft,2026-07-14,3,phone,
   """
+
+// This is the README's example. It strands 410 euros, on 10 and 11 July, and moving Ben to Belfry
+// makes space for Di.
+pub const week_file = """
+  stay,Ada,hayloft,2026-07-06,4,phone,yes
+  stay,Ben,hayloft,2026-07-12,4,agency,no
+  stay,Cy,belfry,2026-07-08,4,phone,yes
+  refused,Di,loft,2026-07-10,7,website,
+  """

@@ -1,7 +1,7 @@
-import test_tabs { css }
+import test_tabs { css, open_tab }
 import ../rules/books { Books }
 import ../rules/house { Minimums }
-import ../testing/page { open_books, select, verdict }
+import ../testing/page { money, open_books, select, verdict }
 import ../testing/sample { drawn, open_sample }
 import ../testing/sketch { sketch }
 
@@ -79,4 +79,20 @@ test "the minimum isn't called the only cause, since shuffles among three rooms 
   expect tab.texts(css(".cause strong")) == ["€80", "€0", "€0"]
   expect tab.texts(css(".cause[data-cause=minimum] .meaning"))
     == ["Too short for the minimum, and no simple swap closes the gap."]
+}
+
+test "making the top swap until none is left frees 13,765 euros of the first year's" {
+  set_time_limit(300s)
+  tab = open_tab("/")
+  expect money(tab) == "€28,720"
+  tab.click(css(".cause[data-cause=assignment]"))
+  expect money(tab) == "€15,980"
+  tab.click(css("[role=tab]", showing: "Gaps"))
+  while tab.count(css(".row-link")) > 0 {
+    tab.click(css(":nth-child(1 of tr:has(.row-link)) .row-link"))
+    tab.click("Make the swap")
+  }
+
+  tab.click("Clear filters")
+  expect money(tab) == "€14,955"
 }

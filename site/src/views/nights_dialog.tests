@@ -1,5 +1,5 @@
 import test_tabs { BrowserTab, css, open_tab, role, wait }
-import ../testing/files { pair_file }
+import ../testing/files { pair_file, week_file }
 import ../testing/page {
   answer_nights, change_nights, download_year, money, nights_button, open_rows,
 }
@@ -172,4 +172,17 @@ test "a phone has room for the button, the question and its message" {
     and box.y + box.height <= 740.0
   answer_nights(tab, "5")
   expect money(tab) == "€190"
+}
+
+test "a click outside closes the question, with no message and no change" {
+  tab = open_rows(week_file)
+  tab.reload()
+  tab.click("Stays")
+  tab.click(nights_button("Ada"))
+  tab.type("Nights", "5")
+  tab.point_at(role(:dialog), -100.0, 10.0)
+  tab.pointer_down()
+  tab.pointer_up()
+  expect not is_asking(tab) and tab.count(css(".toast")) == 0
+  expect money(tab) == "€410" and tab.is_disabled("Undo the last change")
 }

@@ -1,6 +1,7 @@
 import test_tabs { BrowserTab, css, open_tab, wait }
 import ../rules/books { Books }
-import ../testing/page { money, open_books, select }
+import ../testing/files { week_file }
+import ../testing/page { money, open_books, open_rows, select }
 import ../testing/plan_page { search }
 import ../testing/sample { drawn, open_case, open_sample, row_at }
 import ../testing/sketch { asks, sketch }
@@ -158,4 +159,33 @@ test "all of the first year's steps are drawn, with their whole numbers" {
   numbers = tab.texts(css(".block .step")).filter_map(text => text.to_int())
   expect numbers.sorted() == List.filled_by(126, i => i + 1) and tab.count(css(".arrow")) == 126
   expect not tab.overflows_horizontally(css(".block .step", text: "126"))
+}
+
+test "Escape puts a plan's drawing away, but leaves its list" {
+  tab = open_rows(week_file, list: "Plan")
+  expect search(tab) == "The best plan wins €1,360, with 1 booking and 1 move."
+  both: List<Text> = ["Family loft to Hayloft", "Hayloft to Belfry"]
+  expect arrows(tab) == both
+  tab.press("escape")
+  expect arrows(tab).is_empty() and tab.texts(css(".row-link b")) == ["Di", "Ben"]
+  tab.click("Show the plan")
+  expect arrows(tab) == both
+}
+
+test "picking a stay leaves an inquiry and its preview on show" {
+  tab = open_rows(week_file)
+  select(tab, "Di")
+  for button in ["After", "Stays"] { tab.click(button) }
+
+  select(tab, "Cy")
+  expect tab.is_visible("Di wanted 7 nights") and tab.texts(css("#calendar h2")) == ["Preview"]
+}
+
+test "unlike a plan, an inquiry's shuffle follows the filters and doesn't number its booking" {
+  tab = open_rows(week_file)
+  tab.click("Family loft: €410")
+  select(tab, "Di")
+  expect tab.texts(css(".room-name")) == ["Hayloft", "Belfry"]
+  expect tab.texts(css(".wanted")) == ["Di"] and tab.texts(css(".moving")) == ["1 Ben"]
+  expect arrows(tab) == ["Hayloft to Belfry", "Family loft to Hayloft"]
 }
