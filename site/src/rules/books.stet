@@ -3,7 +3,7 @@ import json { Json }
 import ./calendar { Calendar, Move, is_fair, makes_moves }
 import ./house { Minimums }
 import ./inquiries { Inquiry, Verdict }
-import ./search { Plan }
+import ./shuffle_search { Shuffle }
 
 pub data Books {
   calendar: Calendar,
@@ -58,21 +58,21 @@ pub fn Books.replaced_by(self, incoming: Books) -> Books {
   }
 }
 
-// Carries out a plan for the refused inquiry at this position. It returns none if the plan doesn't
-// work on these books.
-pub fn Books.admitting(self, position: Size, plan: Plan) -> Books? {
+// Carries out a shuffle for the refused inquiry at this position. It returns none if the shuffle
+// doesn't work on these books.
+pub fn Books.admitting(self, position: Size, shuffle: Shuffle) -> Books? {
   claim if result is some(after) {
     position < @refused.size
-      and inquiries.admit(@calendar, @refused[position], plan) == after.calendar
+      and inquiries.admit(@calendar, @refused[position], shuffle) == after.calendar
       and after.refused == @refused[..position] + @refused[position + 1..]
       and after.minimums == @minimums
   }
 
   claim if @refused.get(position) is some(inquiry) {
-    (result is none) == (inquiries.admit(@calendar, inquiry, plan) is none)
+    (result is none) == (inquiries.admit(@calendar, inquiry, shuffle) is none)
   }
 
-  calendar = try inquiries.admit(@calendar, try @refused.get(position), plan)
+  calendar = try inquiries.admit(@calendar, try @refused.get(position), shuffle)
   var refused = copy @refused
   _ = refused.remove(position)
   Books { ..self, calendar, refused }

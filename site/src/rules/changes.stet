@@ -5,11 +5,11 @@ import ./calendar { Move, keeps_guests, makes_moves, moves_only_departure }
 import ./dates { Season }
 import ./house { Minimum }
 import ./plans { YearPlan }
-import ./search { Plan }
+import ./shuffle_search { Shuffle }
 
 // `position` is the inquiry's, among those that were refused.
 pub type Change =
-  | admit(position: Size, plan: Plan)
+  | admit(position: Size, shuffle: Shuffle)
   | swap(moves: List<Move>)
   | follow(plan: YearPlan)
   | set_minimum(season: Season, nights: Minimum)
@@ -17,7 +17,7 @@ pub type Change =
 
 pub fn Change.moves(self) -> List<Move> {
   match self {
-    :admit(_, plan) => plan.moves
+    :admit(_, shuffle) => shuffle.moves
     :swap(moves) => moves
     :follow(plan) => plan.moves
     :set_minimum(_, _) | :set_nights(_, _) => []
@@ -26,7 +26,7 @@ pub fn Change.moves(self) -> List<Move> {
 
 // Returns none if the change doesn't work on these books.
 pub fn Change.applied_to(self, books: Books) -> Books? {
-  claim if self is :admit(position, plan) { result == books.admitting(position, plan) }
+  claim if self is :admit(position, shuffle) { result == books.admitting(position, shuffle) }
   claim if self is :swap(moves) { result == books.shuffled(moves) }
   claim if self is :follow(plan) { result == plan.applied_to(books) }
   claim if self is :set_minimum(season, nights) {
@@ -53,7 +53,7 @@ pub fn Change.applied_to(self, books: Books) -> Books? {
   claim if result is some(after) { after.edition == books.edition }
 
   match self {
-    :admit(position, plan) => books.admitting(position, plan)
+    :admit(position, shuffle) => books.admitting(position, shuffle)
     :swap(moves) => books.shuffled(moves)
     :follow(plan) => plan.applied_to(books)
     :set_minimum(season, nights) => {

@@ -2,12 +2,12 @@
 import ./calendar { Calendar, Stay, is_fair, makes_moves }
 import ./dates { Span }
 import ./house { Minimum, Minimums, Room, RoomType, Source }
-import ./search { Plan }
+import ./shuffle_search { Shuffle }
 
 pub data Inquiry { guest: Text, room_type: RoomType, span: Span, source: Source }
 
 pub type Verdict =
-  | fits(Plan)
+  | fits(Shuffle)
   | too_short(Minimum)
   | full(nights: List<Int>)
   | held_by(stays: List<Size>)
@@ -17,15 +17,15 @@ pub type Verdict =
 pub table Outcome | label: Str {
   shuffle         | "Shuffle fits"
   free            | "Room free"
-  pinned          | "Blocked"
+  blocked         | "Blocked"
   short           | "Too short"
   full            | "Full"
 }
 
 pub fn Verdict.outcome(self) -> Outcome {
   match self {
-    :fits(plan) => if plan.moves.is_empty() { :free } else { :shuffle }
-    :held_by(_) | :cut_by_closures => :pinned
+    :fits(shuffle) => if shuffle.moves.is_empty() { :free } else { :shuffle }
+    :held_by(_) | :cut_by_closures => :blocked
     :too_short(_) => :short
     :full(_) => :full
   }
@@ -46,16 +46,16 @@ spec fn nights_without_room(calendar: Calendar, inquiry: Inquiry) -> [Int] {
     .filter(night => is_full_on(calendar, inquiry.room_type, night))
 }
 
-// Whether a plan's moves are fair to the guests, and leave the right kind of room free.
-pub spec fn makes_space(calendar: Calendar, inquiry: Inquiry, plan: Plan) -> Bool {
-  calendar.shuffled(plan.moves) is some(after)
+// Whether a shuffle's moves are fair to the guests, and leave the right kind of room free.
+pub spec fn makes_space(calendar: Calendar, inquiry: Inquiry, shuffle: Shuffle) -> Bool {
+  calendar.shuffled(shuffle.moves) is some(after)
     and is_fair(calendar, after)
-    and after.is_free(plan.room, inquiry.span)
-    and plan.room.room_type == inquiry.room_type
+    and after.is_free(shuffle.room, inquiry.span)
+    and shuffle.room.room_type == inquiry.room_type
 }
 
 pub fn judge(calendar: Calendar, minimums: Minimums, inquiry: Inquiry) -> Verdict {
-  claim if result is :fits(plan) { makes_space(calendar, inquiry, plan) }
+  claim if result is :fits(shuffle) { makes_space(calendar, inquiry, shuffle) }
   claim (result is :too_short(_)) == (inquiry.span.size() < minimums.on(inquiry.span.first))
   claim if result is :too_short(needed) { needed == minimums.on(inquiry.span.first) }
 
@@ -77,58 +77,58 @@ pub fn judge(calendar: Calendar, minimums: Minimums, inquiry: Inquiry) -> Verdic
   claim if result is :held_by(stays) {
     not stays.is_empty()
       and (every stay in stays { calendar.stays.get(stay)?.chose_room == true })
-      and any plan: Plan { makes_space(calendar.releasing(stays), inquiry, plan) }
+      and any shuffle: Shuffle { makes_space(calendar.releasing(stays), inquiry, shuffle) }
   }
 
   minimum = minimums.on(inquiry.span.first)
   if inquiry.span.size() < minimum { return :too_short(minimum) }
   free = inquiry.room_type.rooms().first_where(room => calendar.is_free(room, inquiry.span))
-  if free is some(room) { return :fits(Plan { room, moves: [] }) }
+  if free is some(room) { return :fits(Shuffle { room, moves: [] }) }
   full = full_nights(calendar, inquiry)
   if not full.is_empty() { return :full(full) }
 
-  plan =
-    search.cheapest_plan(calendar, inquiry.room_type, inquiry.span) else return :cut_by_closures
-  holders = plan.moves.map(move => move.stay).filter(stay => calendar.stays[stay].chose_room)
+  shuffle = shuffle_search.cheapest_shuffle(calendar, inquiry.room_type, inquiry.span)
+    else return :cut_by_closures
+  holders = shuffle.moves.map(move => move.stay).filter(stay => calendar.stays[stay].chose_room)
   if holders.is_empty() {
-    check_plan(calendar, inquiry, plan)
-    :fits(plan)
+    check_shuffle(calendar, inquiry, shuffle)
+    :fits(shuffle)
   } else {
-    check_plan(calendar.releasing(holders), inquiry, plan)
+    check_shuffle(calendar.releasing(holders), inquiry, shuffle)
     :held_by(holders)
   }
 }
 
 // The search isn't proved, so none of its answers is passed on without this.
-fn check_plan(calendar: Calendar, inquiry: Inquiry, plan: Plan) {
-  claim makes_space(calendar, inquiry, plan)
+fn check_shuffle(calendar: Calendar, inquiry: Inquiry, shuffle: Shuffle) {
+  claim makes_space(calendar, inquiry, shuffle)
 
-  if admit(calendar, inquiry, plan) is none { panic("the search's plan breaks a rule") }
+  if admit(calendar, inquiry, shuffle) is none { panic("the search's shuffle breaks a rule") }
 }
 
-// Returns the calendar with the plan carried out and the inquirer booked in, or none if that would
-// break a rule.
-pub fn admit(calendar: Calendar, inquiry: Inquiry, plan: Plan) -> Calendar? {
+// Returns the calendar with the shuffle carried out and the inquirer booked in, or none if that
+// would break a rule.
+pub fn admit(calendar: Calendar, inquiry: Inquiry, shuffle: Shuffle) -> Calendar? {
   claim if result is some(booked) {
-    calendar.shuffled(plan.moves) is some(after)
+    calendar.shuffled(shuffle.moves) is some(after)
       and is_fair(calendar, after)
-      and makes_moves(calendar, plan.moves, after)
-      and booked.stays == after.stays + [stay_for(inquiry, plan)]
+      and makes_moves(calendar, shuffle.moves, after)
+      and booked.stays == after.stays + [stay_for(inquiry, shuffle)]
       and booked.closures == calendar.closures
   }
 
-  claim (result is not none) == makes_space(calendar, inquiry, plan)
+  claim (result is not none) == makes_space(calendar, inquiry, shuffle)
 
-  if plan.room.room_type != inquiry.room_type { return none }
-  var after = try calendar.shuffled(plan.moves)
-  if after.book(stay_for(inquiry, plan)) { after } else { none }
+  if shuffle.room.room_type != inquiry.room_type { return none }
+  var after = try calendar.shuffled(shuffle.moves)
+  if after.book(stay_for(inquiry, shuffle)) { after } else { none }
 }
 
-fn stay_for(inquiry: Inquiry, plan: Plan) -> Stay {
+fn stay_for(inquiry: Inquiry, shuffle: Shuffle) -> Stay {
   claim result.guest == inquiry.guest and result.source == inquiry.source
-  claim result.span == inquiry.span and result.room == plan.room and not result.chose_room
+  claim result.span == inquiry.span and result.room == shuffle.room and not result.chose_room
 
-  Stay { guest: inquiry.guest, room: plan.room, span: inquiry.span, source: inquiry.source }
+  Stay { guest: inquiry.guest, room: shuffle.room, span: inquiry.span, source: inquiry.source }
 }
 
 fn full_nights(calendar: Calendar, inquiry: Inquiry) -> List<Int> {

@@ -5,13 +5,13 @@ fn verdict(rows: [Str], from: Int, to: Int) -> Verdict {
 }
 
 fn outcome(rows: [Str], from: Int, to: Int) -> List<Text> {
-  :fits(plan) = verdict(rows, from, to) else return []
-  after = admit(sketch(rows), asks("n", from, to), plan) else return []
+  :fits(shuffle) = verdict(rows, from, to) else return []
+  after = admit(sketch(rows), asks("n", from, to), shuffle) else return []
   picture(after, rows.size, rows[0].size)
 }
 
 test "nobody is moved if a room is free already" {
-  expect verdict(["aa..", "...."], 0, 4) == :fits(Plan { room: :clover, moves: [] })
+  expect verdict(["aa..", "...."], 0, 4) == :fits(Shuffle { room: :clover, moves: [] })
 }
 
 test "the guest who didn't choose a room is the one to move" {
@@ -46,8 +46,8 @@ test "each verdict is listed under its own outcome" {
   expect verdict(["...."], 0, 4).outcome() == :free
   expect verdict(["AA..", "..bb"], 0, 4).outcome() == :shuffle
   expect verdict(["AA...ccc.", "...bbb.dd"], 0, 4).outcome() == :shuffle
-  expect verdict(["AA..", "..BB"], 0, 4).outcome() == :pinned
-  expect verdict(["##..", "..##"], 0, 4).outcome() == :pinned
+  expect verdict(["AA..", "..BB"], 0, 4).outcome() == :blocked
+  expect verdict(["##..", "..##"], 0, 4).outcome() == :blocked
   expect verdict(["...."], 0, 1).outcome() == :short
   expect verdict(["aa.."], 0, 4).outcome() == :full
 }

@@ -10,7 +10,9 @@ test "every stay meets the minimum, and no inquiry was refused while a room was 
     expect calendar.stays.size > 400 and refused.size > 40
     expect calendar.stays.all(stay => stay.span.size() >= minimums.on(stay.span.first))
     for inquiry in refused {
-      if judge(calendar, minimums, inquiry) is :fits(plan) { expect not plan.moves.is_empty() }
+      if judge(calendar, minimums, inquiry) is :fits(shuffle) {
+        expect not shuffle.moves.is_empty()
+      }
     }
   }
 }

@@ -21,10 +21,10 @@ pub data Form {
 pub type Progress = unasked | searching | found(YearPlan) | too_crowded | withdrawn
 
 // All that a plan depends on.
-data Question { books: Books, choices: Choices }
+data SearchInput { books: Books, choices: Choices }
 
 pub var form = Form {}
-var asked: Question? = none
+var asked: SearchInput? = none
 var reached = Progress.unasked
 
 pub live bad_period: BadPeriod? = problem_with(@form)
@@ -35,11 +35,11 @@ live left_out = @form.ticks.left_out(ledger.books.refused)
 pub live unticked =
   ledger.refusals.filter(it => is_left_out(@left_out, ledger.books.refused, it.position))
 
-live question: Question? = question_for(ledger.books, @form, @left_out)
-pub live period = @question?.choices.period
+live input: SearchInput? = input_for(ledger.books, @form, @left_out)
+pub live period = @input?.choices.period
 
-// An answer to any other question is never shown, even for the moment before it's forgotten.
-pub live progress: Progress = if @asked is none or @asked == @question {
+// An answer to any other input is never shown, even for the moment before it's forgotten.
+pub live progress: Progress = if @asked is none or @asked == @input {
   @reached
 } else {
   :withdrawn
@@ -49,10 +49,10 @@ pub live plan: YearPlan? = if @progress is :found(plan) { plan } else { none }
 pub live steps: List<Step> = @plan.map(plan => steps_of(plan, ledger.books)) else []
 
 // Without this, undoing a change would bring the plan back.
-task follow_question {
-  restart on @question
+task follow_input {
+  restart on @input
 
-  if @asked != @question { withdraw() }
+  if @asked != @input { withdraw() }
 }
 
 // Another tab, Undo and Redo can replace the year too, and the choices were made for the old one.
@@ -65,8 +65,8 @@ task follow_year {
 pub action find() {
   restart if running
 
-  Question { books, choices } = copy (@question else return)
-  @asked = @question
+  SearchInput { books, choices } = copy (@input else return)
+  @asked = @input
   @reached = :searching
 
   // If a worker can't be had, the page waits for the search.
@@ -103,7 +103,7 @@ fn problem_with(form: Form) -> BadPeriod? {
   none
 }
 
-fn question_for(books: Books, form: Form, left_out: [Inquiry]) -> Question? {
+fn input_for(books: Books, form: Form, left_out: [Inquiry]) -> SearchInput? {
   days = period_between(form.from, form.to) catch _ { return none }
-  Question { books, choices: Choices { period: days, closes_gaps: form.closes_gaps, left_out } }
+  SearchInput { books, choices: Choices { period: days, closes_gaps: form.closes_gaps, left_out } }
 }

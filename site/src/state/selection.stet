@@ -33,8 +33,8 @@ pub live steps: List<Step> = if @is_on_plan { planner.steps } else { [] }
 pub live room_type: RoomType? = @refusal?.inquiry.room_type else @gap?.room.room_type
 
 // What's being proposed. The list of moves, the preview and the button all go by this.
-live change: Change? = if @refusal is some(refusal) and refusal.verdict is :fits(plan) {
-  :admit(refusal.position, plan)
+live change: Change? = if @refusal is some(refusal) and refusal.verdict is :fits(shuffle) {
+  :admit(refusal.position, shuffle)
 } else if @gap?.swap is some(swap) {
   :swap(swap.moves)
 } else if @plan is some(plan) and not plan.is_empty() {

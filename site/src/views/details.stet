@@ -81,10 +81,10 @@ view RefusalDetails(refusal: Refusal) {
   </Heading>
   <p class="verdict">{explanations.of_verdict(ledger.books, refusal.verdict)}</p>
   <Moves moves={selection.moves}/>
-  if refusal.verdict is :fits(plan) {
+  if refusal.verdict is :fits(shuffle) {
     <Actions
       label="Book {inquiry.guest} in"
-      done="{inquiry.guest} is booked into {plan.room.label}."
+      done="{inquiry.guest} is booked into {shuffle.room.label}."
     />
   } else if refusal.verdict is not :too_short(_) {
     <Vacancies inquiry={inquiry}/>

@@ -14,10 +14,10 @@ pub fn of_closure(closure: Closure) -> Text { "Closed: {closure.reason}" }
 
 pub fn of_verdict(books: Books, verdict: Verdict) -> Text {
   match verdict {
-    :fits(plan) if plan.moves.is_empty() => "{plan.room.label} is free, without moving anyone."
-    :fits(plan) => {
-      guests = plan.moves.size.with_noun("guest", "guests")
-      "Moving {guests} frees {plan.room.label} for the whole stay. No smaller shuffle does."
+    :fits(shuffle) if shuffle.moves.is_empty() => "{shuffle.room.label} is free, without moving anyone."
+    :fits(shuffle) => {
+      guests = shuffle.moves.size.with_noun("guest", "guests")
+      "Moving {guests} frees {shuffle.room.label} for the whole stay. No smaller shuffle does."
     }
     :too_short(minimum) => {
       "The minimum stay was {words.nights(minimum)}, and no shuffle changes that."

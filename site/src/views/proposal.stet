@@ -26,8 +26,8 @@ pub view Proposal(rows: Layout) {
 // The inquiry waits in its lane, and drops into its room in the preview.
 view Wanted(refusal: Refusal, rows: Layout) {
   inquiry = refusal.inquiry
-  row: Row = if selection.is_previewing and refusal.verdict is :fits(plan) {
-    :room(plan.room)
+  row: Row = if selection.is_previewing and refusal.verdict is :fits(shuffle) {
+    :room(shuffle.room)
   } else {
     :lane(inquiry.room_type, 0)
   }
@@ -77,9 +77,9 @@ fn arrow_for(move: Move) -> Arrow {
 }
 
 fn newcomer_arrow(refusal: Refusal) -> List<Arrow> {
-  :fits(plan) = refusal.verdict else return []
+  :fits(shuffle) = refusal.verdict else return []
   lane = Row.lane(refusal.inquiry.room_type, 0)
-  [Arrow { span: refusal.inquiry.span, from: lane, to: plan.room, is_newcomer: true }]
+  [Arrow { span: refusal.inquiry.span, from: lane, to: shuffle.room, is_newcomer: true }]
 }
 
 fn plan_arrows(steps: [Step]) -> List<Arrow> {

@@ -71,7 +71,7 @@ pub view OutcomeBadge(outcome: Outcome) {
     class="badge"
     class.primary={outcome is :shuffle}
     class.success={outcome is :free}
-    class.danger={outcome is :pinned}
+    class.danger={outcome is :blocked}
     class.warning={outcome is :short}
   >
     {outcome.label}

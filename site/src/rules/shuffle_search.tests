@@ -86,7 +86,7 @@ fn compare(case: SmallCalendar, inquiry: Inquiry) -> Str {
   }
 
   if wronged == 0 {
-    expect verdict is :fits(plan) and plan.moves.size == moved
+    expect verdict is :fits(shuffle) and shuffle.moves.size == moved
     return ["free", "one move", "several moves"][min(moved, 2)]
   }
 
@@ -131,7 +131,7 @@ test "in a year with no chosen rooms or closures, a week fits unless a night is 
       inquiry = Inquiry { guest: "n", room_type, span: week, source: :phone }
       verdict = judge(calendar, books.minimums, inquiry)
       expect (verdict is :fits(_)) == full_nights(calendar, inquiry).is_empty()
-      if verdict is :fits(plan) { longest = max(longest, plan.moves.size) }
+      if verdict is :fits(shuffle) { longest = max(longest, shuffle.moves.size) }
     }
   }
 
@@ -143,5 +143,6 @@ test "a shuffle can run through most of the year" {
   rows = ["Z.." + "aabb".repeat(80) + ".", "..cc" + "ddcc".repeat(80)]
   span = Span { first: 10, end: 13 }
   inquiry = Inquiry { guest: "n", room_type: :garden, span, source: :phone }
-  expect judge(sketch(rows), house.Minimums {}, inquiry) is :fits(plan) and plan.moves.size == 321
+  expect judge(sketch(rows), house.Minimums {}, inquiry) is :fits(shuffle)
+    and shuffle.moves.size == 321
 }

@@ -7,8 +7,8 @@ import ./calendar { Calendar, Move }
 import ./dates { Span }
 import ./house { Room, RoomType }
 
-// The newcomer gets `room`, once the moves have been made.
-pub data Plan { room: Room, moves: List<Move> }
+// Makes space for one inquiry. The newcomer gets `room`, once the moves have been made.
+pub data Shuffle { room: Room, moves: List<Move> }
 
 type Occupant = guest(stay: Size) | closure(Room) | newcomer
 
@@ -17,9 +17,9 @@ data Block { span: Span, occupant: Occupant }
 // `previous` is a position among the attempts for the block before, and `room` is this block's.
 data Attempt { free_from: List<Int>, cost: Int, previous: Size, room: Room }
 
-// Returns the plan that moves the fewest guests. It moves guests who chose their rooms only if
-// there's no other way, and then as few as it can. Such a plan only serves to say who's in the way.
-pub fn cheapest_plan(calendar: Calendar, room_type: RoomType, wanted: Span) -> Plan? {
+// Returns the shuffle that moves the fewest guests. It moves guests who chose their rooms only if
+// there's no other way, and then as few as it can. That only serves to say who's in the way.
+pub fn cheapest_shuffle(calendar: Calendar, room_type: RoomType, wanted: Span) -> Shuffle? {
   rooms = room_type.rooms()
   blocks = chained_to_newcomer(blocks_of(calendar, room_type, wanted))
   start = Attempt { free_from: List.filled(rooms.size, 0), cost: 0, previous: 0, room: rooms[0] }
@@ -104,7 +104,7 @@ fn cost_of(calendar: Calendar, occupant: Occupant, room: Room) -> Int? {
 }
 
 // After the last block every room is free, so the last round has just one attempt.
-fn trace_back(calendar: Calendar, blocks: [Block], rounds: [List<Attempt>]) -> Plan {
+fn trace_back(calendar: Calendar, blocks: [Block], rounds: [List<Attempt>]) -> Shuffle {
   var moves = List<Move>()
   var room: Room? = none
   var at = 0
@@ -120,5 +120,5 @@ fn trace_back(calendar: Calendar, blocks: [Block], rounds: [List<Attempt>]) -> P
     }
   }
 
-  Plan { room: room else panic("the newcomer is one of the blocks"), moves: moves.reversed() }
+  Shuffle { room: room else panic("the newcomer is one of the blocks"), moves: moves.reversed() }
 }
