@@ -243,7 +243,7 @@ milliseconds, one can still lose its change, with no message.
 
 In site/src, rules/ has the plain functions and their claims, state/ has the vars, and views/ draws
 them. Start with rules/calendar.stet, rules/nights.stet and rules/shuffle_search.stet, and for plans with
-rules/planning.stet. The claims about what the page may save are in app.stet, and the slow models are
+rules/plan_check.stet. The claims about what the page may save are in app.stet, and the slow models are
 in rules/shuffle_search.tests, rules/plan_search.tests, rules/survey.tests, rules/arrivals.tests and
 state/ledger.tests.
 

@@ -4,14 +4,14 @@ import ./books { Books }
 import ./calendar { Move, keeps_guests, makes_moves, moves_only_departure }
 import ./dates { Season }
 import ./house { Minimum }
-import ./plans { YearPlan }
+import ./plan_rules { Plan }
 import ./shuffle_search { Shuffle }
 
 // `position` is the inquiry's, among those that were refused.
 pub type Change =
   | admit(position: Size, shuffle: Shuffle)
   | swap(moves: List<Move>)
-  | follow(plan: YearPlan)
+  | follow(plan: Plan)
   | set_minimum(season: Season, nights: Minimum)
   | set_nights(stay: Size, nights: Int)
 

@@ -9,7 +9,7 @@ import ./calendar { Move, Stay }
 import ./choices { Choices, Score, is_left_out }
 import ./dates { Night, Span, nights_in_year }
 import ./house { Minimums, Room, RoomType, longest_minimum }
-import ./plans { Booking, YearPlan }
+import ./plan_rules { Booking, Plan }
 
 // No type has more rooms than this.
 const most_rooms = 4
@@ -36,8 +36,8 @@ data Attempt { left_on: [Int; most_rooms], score: Score, trail: Frozen<Link>? }
 data Horizon { long_ago: Int, departure: Int }
 
 // It fails once it has weighed more than `limit` attempts.
-pub fn search(books: Books, choices: Choices, limit: Int) -> YearPlan fails TooCrowded {
-  var plan = YearPlan {}
+pub fn search(books: Books, choices: Choices, limit: Int) -> Plan fails TooCrowded {
+  var plan = Plan {}
   var allowance = limit
   for room_type in RoomType.all {
     var trail = best_attempt(books, choices, room_type, edit allowance).trail

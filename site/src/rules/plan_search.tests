@@ -2,7 +2,7 @@
 import random { Rng }
 import ./calendar { Calendar }
 import ./inquiries { Inquiry }
-import ./planning { best_plan }
+import ./plan_check { best_plan }
 import ../testing/plan_cases { figures }
 import ../testing/small_calendars { minimum_for, small_calendar, span_within }
 

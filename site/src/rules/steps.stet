@@ -5,7 +5,7 @@ import ./calendar { Move, Stay }
 import ./dates { Span }
 import ./house { Room }
 import ./inquiries { Inquiry }
-import ./plans { Booking, YearPlan }
+import ./plan_rules { Booking, Plan }
 
 pub type Action = move(stay: Size, from: Room) | book(position: Size)
 
@@ -28,7 +28,7 @@ fn step_for_booking(books: Books, booking: Booking) -> Step {
 
 // Returns the steps in order of arrival. On one day the moves come first, since they make the
 // space.
-pub fn steps_of(plan: YearPlan, books: Books) -> List<Step> {
+pub fn steps_of(plan: Plan, books: Books) -> List<Step> {
   claim result.size == plan.moves.size + plan.bookings.size
   claim every move in plan.moves {
     books.calendar.stays.get(move.stay) is some(Stay { guest, room, span, .. })
@@ -48,7 +48,7 @@ pub fn steps_of(plan: YearPlan, books: Books) -> List<Step> {
 }
 
 // Returns the inquiries that arrive in the period and would fit alone, but aren't in the plan.
-pub fn passed_over(plan: YearPlan, period: Span, refusals: [Refusal]) -> List<Refusal> {
+pub fn passed_over(plan: Plan, period: Span, refusals: [Refusal]) -> List<Refusal> {
   claim every it: Refusal {
     result.has(it)
       == (refusals.has(it)

@@ -6,7 +6,7 @@ test "the download has each step in order of arrival, with a day's moves before 
     refused: [asks("Ng, Jo", 2, 5), asks("=Di", 0, 2)],
   }
 
-  plan = YearPlan {
+  plan = Plan {
     moves: [Move { stay: 0, to: :clover }, Move { stay: 1, to: :clover }],
     bookings: [Booking { position: 1, room: :clover }, Booking { position: 0, room: :fern }],
   }
@@ -32,7 +32,7 @@ test "only an inquiry that arrives in the period and fits alone is passed over" 
   ]
 
   books = Books { calendar: sketch(["......A"]), refused }
-  plan = YearPlan { bookings: [Booking { position: 1, room: :fern }] }
+  plan = Plan { bookings: [Booking { position: 1, room: :fern }] }
   found = passed_over(plan, Span { first: 11, end: 14 }, books.refusals())
   expect found.map(it => it.inquiry.guest) == ["first day", "last day"]
 }

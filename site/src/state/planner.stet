@@ -5,8 +5,8 @@ import ../rules/books { Books }
 import ../rules/choices { BadPeriod, Choices, is_left_out, period_between }
 import ../rules/dates { date_of, nights_in_year }
 import ../rules/inquiries { Inquiry }
-import ../rules/planning { best_plan }
-import ../rules/plans { YearPlan }
+import ../rules/plan_check { best_plan }
+import ../rules/plan_rules { Plan }
 import ../rules/steps { Step, steps_of }
 import ../rules/ticks { Ticks }
 import ./ledger
@@ -18,7 +18,7 @@ pub data Form {
   ticks: Ticks = Ticks(),
 }
 
-pub type Progress = unasked | searching | found(YearPlan) | too_crowded | withdrawn
+pub type Progress = unasked | searching | found(Plan) | too_crowded | withdrawn
 
 // All that a plan depends on.
 data SearchInput { books: Books, choices: Choices }
@@ -39,13 +39,9 @@ live input: SearchInput? = input_for(ledger.books, @form, @left_out)
 pub live period = @input?.choices.period
 
 // An answer to any other input is never shown, even for the moment before it's forgotten.
-pub live progress: Progress = if @asked is none or @asked == @input {
-  @reached
-} else {
-  :withdrawn
-}
+pub live progress: Progress = if @asked is none or @asked == @input { @reached } else { :withdrawn }
 
-pub live plan: YearPlan? = if @progress is :found(plan) { plan } else { none }
+pub live plan: Plan? = if @progress is :found(plan) { plan } else { none }
 pub live steps: List<Step> = @plan.map(plan => steps_of(plan, ledger.books)) else []
 
 // Without this, undoing a change would bring the plan back.

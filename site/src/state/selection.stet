@@ -7,7 +7,7 @@ import ../rules/dates { Span }
 import ../rules/gaps { Gap }
 import ../rules/house { RoomType }
 import ../rules/inquiries { Inquiry }
-import ../rules/plans { YearPlan }
+import ../rules/plan_rules { Plan }
 import ../rules/steps { Step }
 import ../rules/survey { Survey }
 import ./ledger
@@ -28,7 +28,7 @@ pub live refusal: Refusal? =
 
 pub live gap: Gap? = ledger.findings.gaps.first_where(it => @choice == :gap(it.id()))
 pub live is_on_plan = @choice == :plan
-pub live plan: YearPlan? = if @is_on_plan { planner.plan } else { none }
+pub live plan: Plan? = if @is_on_plan { planner.plan } else { none }
 pub live steps: List<Step> = if @is_on_plan { planner.steps } else { [] }
 pub live room_type: RoomType? = @refusal?.inquiry.room_type else @gap?.room.room_type
 

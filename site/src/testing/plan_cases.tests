@@ -2,7 +2,7 @@
 import ../rules/books { Books }
 import ../rules/calendar { Calendar }
 import ../rules/choices { Choices }
-import ../rules/planning { best_plan }
+import ../rules/plan_check { best_plan }
 import ../rules/survey { Survey }
 import ./sketch { asks }
 

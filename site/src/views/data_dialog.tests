@@ -1,7 +1,9 @@
 import json
 import test_tabs { BrowserTab, css, open_tab, role, wait }
 import ../testing/files { header, pair_file }
-import ../testing/page { download_year, drop_file, last_download, money, offer_rows, open_rows, select }
+import ../testing/page {
+  download_year, drop_file, last_download, money, offer_rows, open_rows, select,
+}
 import ../testing/sample { drawn, open_sample, sample_books }
 
 with test_tabs

@@ -4,7 +4,7 @@ import icons { Icon }
 import ../rules/books { Refusal }
 import ../rules/calendar { Move }
 import ../rules/gaps { Gap }
-import ../rules/plans { YearPlan }
+import ../rules/plan_rules { Plan }
 import ../rules/steps
 import ../state/focus
 import ../state/ledger
@@ -109,7 +109,7 @@ view GapDetails(gap: Gap) {
   <Actions label="Make the swap" done="The gap in {gap.room.label} is gone."/>
 }
 
-view PlanDetails(plan: YearPlan) {
+view PlanDetails(plan: Plan) {
   period = planner.period else return
   after = selection.proposal_findings?.losses() else ledger.losses
   missed = steps.passed_over(plan, period, ledger.refusals)

@@ -14,7 +14,8 @@ pub fn of_closure(closure: Closure) -> Text { "Closed: {closure.reason}" }
 
 pub fn of_verdict(books: Books, verdict: Verdict) -> Text {
   match verdict {
-    :fits(shuffle) if shuffle.moves.is_empty() => "{shuffle.room.label} is free, without moving anyone."
+    :fits(shuffle) if shuffle.moves.is_empty() =>
+      "{shuffle.room.label} is free, without moving anyone."
     :fits(shuffle) => {
       guests = shuffle.moves.size.with_noun("guest", "guests")
       "Moving {guests} frees {shuffle.room.label} for the whole stay. No smaller shuffle does."

@@ -2,7 +2,7 @@
 import time
 import ../rules/choices { BadPeriod }
 import ../rules/dates
-import ../rules/plans { YearPlan }
+import ../rules/plan_rules { Plan }
 import ../state/ledger
 import ../state/planner { Form }
 import ../state/selection
@@ -95,7 +95,7 @@ fn advice(problem: BadPeriod) -> Text {
   }
 }
 
-fn summary(plan: YearPlan) -> Text {
+fn summary(plan: Plan) -> Text {
   if plan.is_empty() { return "The best plan changes nothing." }
   bookings = plan.bookings.size.with_noun("booking", "bookings")
   moves = plan.moves.size.with_noun("move", "moves")

@@ -1,16 +1,16 @@
-// Finds the best plan, and checks it before it's shown.
+// Runs the search for a plan, and checks its answer. The page gets its plans only from here.
 import ./books { Books }
 import ./choices { Choices, Score, is_left_out }
 import ./house { Room }
 import ./plan_search
-import ./plans { YearPlan }
+import ./plan_rules { Plan }
 import ./nights
 
 // This counts work and not time, so that the same year and choices always get the same answer.
 pub const most_attempts = 2_000_000
 
 // Returns none if the period is too crowded to search.
-pub fn best_plan(books: Books, choices: Choices, limit: Int = most_attempts) -> YearPlan? {
+pub fn best_plan(books: Books, choices: Choices, limit: Int = most_attempts) -> Plan? {
   claim if result is some(plan) {
     plan.applied_to(books) is some(after)
       and plan.leads(books, after)
@@ -37,7 +37,7 @@ pub fn best_plan(books: Books, choices: Choices, limit: Int = most_attempts) -> 
 }
 
 // Whether each guest is moved only once and to another room, and all that's done is in the period.
-fn keeps_to(choices: Choices, books: Books, plan: YearPlan) -> Bool {
+fn keeps_to(choices: Choices, books: Books, plan: Plan) -> Bool {
   plan.moves.all(move => {
     stay = books.calendar.stays[move.stay]
     choices.period.has(stay.span.first)
@@ -51,7 +51,7 @@ fn keeps_to(choices: Choices, books: Books, plan: YearPlan) -> Bool {
 }
 
 // Whether a plan is at least as good as doing nothing.
-fn is_no_worse(choices: Choices, books: Books, plan: YearPlan, after: Books) -> Bool {
+fn is_no_worse(choices: Choices, books: Books, plan: Plan, after: Books) -> Bool {
   // Guests are only disturbed to win a booking or, if that was asked for, to strand less.
   claim if result and plan.bookings.is_empty() and not plan.moves.is_empty() {
     choices.closes_gaps and stranded_euros(after) < stranded_euros(books)

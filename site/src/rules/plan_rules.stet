@@ -1,4 +1,5 @@
-// A plan books several refused inquiries and moves any number of guests, all at once.
+// What a plan is, and the rules for carrying one out. It books several refused inquiries and moves
+// any number of guests, all at once.
 import ./books { Books }
 import ./calendar { Move, Stay, keeps_guests, makes_moves }
 import ./house { Room }
@@ -8,16 +9,16 @@ import ./inquiries { Inquiry }
 pub data Booking { position: Size, room: Room }
 
 // The bookings are in order of arrival, and then in the inquiries' own order.
-pub data YearPlan { moves: List<Move> = [], bookings: List<Booking> = [] }
+pub data Plan { moves: List<Move> = [], bookings: List<Booking> = [] }
 
-pub fn YearPlan.is_empty(self) -> Bool { @moves.is_empty() and @bookings.is_empty() }
+pub fn Plan.is_empty(self) -> Bool { @moves.is_empty() and @bookings.is_empty() }
 
-pub fn YearPlan.takes(self, position: Int) -> Bool {
+pub fn Plan.takes(self, position: Int) -> Bool {
   @bookings.any(booking => booking.position == position)
 }
 
 // The list price of the inquiries that it books, in euros.
-pub fn YearPlan.won(self, books: Books) -> Int {
+pub fn Plan.won(self, books: Books) -> Int {
   @bookings.sum(booking => books.refused[booking.position].worth())
 }
 
@@ -30,7 +31,7 @@ spec fn grants(books: Books, booking: Booking, stay: Stay) -> Bool {
 }
 
 // Whether `after` has the plan's moves and bookings, and differs from `before` in nothing else.
-pub spec fn YearPlan.leads(self, before: Books, after: Books) -> Bool {
+pub spec fn Plan.leads(self, before: Books, after: Books) -> Bool {
   known = before.calendar.stays.size
   keeps_guests(before.calendar, after.calendar)
     and makes_moves(before.calendar, @moves, after.calendar)
@@ -42,7 +43,7 @@ pub spec fn YearPlan.leads(self, before: Books, after: Books) -> Bool {
 }
 
 // Returns none if the plan breaks a rule on these books, so the search doesn't have to be trusted.
-pub fn YearPlan.applied_to(self, books: Books) -> Books? {
+pub fn Plan.applied_to(self, books: Books) -> Books? {
   claim if result is some(after) { @leads(books, after) }
 
   // Nobody is booked twice, and the newcomers are in order of arrival and then in their old order.

@@ -21,11 +21,11 @@ test "a made-up year is far from too crowded, and its plan leaves nothing for a 
   books = Books { ..made_up.year(each(1..=12)), minimums }
   plan = best_plan(books, Choices {}, limit: most_attempts / 20) else panic("it's too crowded")
   after = plan.applied_to(books) else panic("it keeps the rules")
-  expect not plan.is_empty() and best_plan(after, Choices {}) == YearPlan {}
+  expect not plan.is_empty() and best_plan(after, Choices {}) == Plan {}
 }
 
 test "an empty year's plan changes nothing" {
-  expect best_plan(Books { calendar: Calendar(), refused: [] }, Choices {}) == YearPlan {}
+  expect best_plan(Books { calendar: Calendar(), refused: [] }, Choices {}) == Plan {}
 }
 
 test "leaving out one of two inquiries that are alike leaves the other in" {

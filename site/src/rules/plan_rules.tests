@@ -12,8 +12,8 @@ fn example() -> Books {
   Books { calendar: sketch(["AA.bb..", "......."]), refused }
 }
 
-fn plan_for(moves: [(Size, Room)], bookings: [(Size, Room)]) -> YearPlan {
-  YearPlan {
+fn plan_for(moves: [(Size, Room)], bookings: [(Size, Room)]) -> Plan {
+  Plan {
     moves: moves.map(((stay, to)) => Move { stay, to }),
     bookings: bookings.map(((position, room)) => Booking { position, room }),
   }
@@ -26,7 +26,7 @@ test "a plan's inquiries become the latest bookings, and the others stay refused
   expect after.calendar.stays.map(it => it.guest) == ["A", "b", "r", "p", "s"]
   expect after.calendar.stays[2..].all(it => it.source == :agency and not it.chose_room)
   expect after.refused.map(it => it.guest) == ["q", "t"]
-  expect YearPlan {}.applied_to(example()) == example()
+  expect Plan {}.applied_to(example()) == example()
 }
 
 test "a plan that breaks a rule isn't carried out" {
