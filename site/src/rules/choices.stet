@@ -1,14 +1,13 @@
 // What a plan may touch, and what makes one plan better than another.
 import time
 import ./dates { Span, day_of }
-import ./inquiries { Inquiry }
 
-// `period` has the days on which those who may be moved or booked arrive. An inquiry is left out by
-// what it says and not by its position, which shifts whenever another is booked.
+// `period` has the days on which those who may be moved or booked arrive. `left_out` has the
+// positions of the unticked inquiries, among those that were refused.
 pub data Choices {
   period: Span = Span { first: 0, end: dates.nights_in_year },
   closes_gaps: Bool = true,
-  left_out: List<Inquiry> = [],
+  left_out: List<Size> = [],
 }
 
 // `won` and `stranded` are in euros.
@@ -29,15 +28,6 @@ pub fn period_between(from: time.Date?, to: time.Date?) -> Span fails BadPeriod 
   if not [first, last].all(day => 0 <= day < dates.nights_in_year) { fail BadPeriod.outside_year }
   if first > last { fail BadPeriod.backward }
   Span { first, end: last + 1 }
-}
-
-// Of inquiries that are alike in every way, only as many are left out as were unticked.
-pub fn is_left_out(left_out: [Inquiry], refused: [Inquiry], position: Size) -> Bool {
-  require position < refused.size
-
-  inquiry = refused[position]
-  left_out.has(inquiry)
-    and refused[..position].count(it => it == inquiry) < left_out.count(it => it == inquiry)
 }
 
 pub fn Score.plus(self, other: Score) -> Score {

@@ -1,6 +1,6 @@
 // Runs the search for a plan, and checks its answer. The page gets its plans only from here.
 import ./books { Books }
-import ./choices { Choices, Score, is_left_out }
+import ./choices { Choices, Score }
 import ./house { Room }
 import ./plan_search
 import ./plan_rules { Plan }
@@ -46,7 +46,7 @@ fn keeps_to(choices: Choices, books: Books, plan: Plan) -> Bool {
   })
     and plan.bookings.all(booking => {
       choices.period.has(books.refused[booking.position].span.first)
-        and not is_left_out(choices.left_out, books.refused, booking.position)
+        and not choices.left_out.has(booking.position)
     })
 }
 

@@ -3,6 +3,7 @@ import ./calendar { Calendar, Stay }
 import ./dates { Span }
 import ./house { Minimums, RoomType }
 import ./made_up
+import ./ticks { Ticks }
 import ../testing/plan_cases { figures }
 import ../testing/sketch { asks, sketch }
 
@@ -32,7 +33,10 @@ test "leaving out one of two inquiries that are alike leaves the other in" {
   twin = asks("n", 0, 2)
   books = Books { calendar: sketch(["..", ".."]), refused: [twin, twin] }
   unticked = each(0..=2)
-  plan = best_plan(books, Choices { left_out: List.filled(unticked, twin) })
+  var ticks = Ticks()
+  for _ in 0..unticked { ticks.set(twin, false, books.refused) }
+
+  plan = best_plan(books, Choices { left_out: ticks.left_out(books.refused) })
   expect plan?.bookings.size == 2 - unticked
 }
 

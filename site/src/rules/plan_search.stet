@@ -6,7 +6,7 @@
 // best. No plan is missed, but many overlapping inquiries can make for too many attempts.
 import ./books { Books }
 import ./calendar { Move, Stay }
-import ./choices { Choices, Score, is_left_out }
+import ./choices { Choices, Score }
 import ./dates { Night, Span, nights_in_year }
 import ./house { Minimums, Room, RoomType, longest_minimum }
 import ./plan_rules { Booking, Plan }
@@ -105,7 +105,7 @@ fn candidates_for(books: Books, choices: Choices, room_type: RoomType) -> List<C
     if inquiry.room_type != room_type or not choices.period.has(span.first) { continue }
     if span.size() < books.minimums.on(span.first) { continue }
     if is_full[span.first..span.end].has(true) { continue }
-    if is_left_out(choices.left_out, books.refused, position) { continue }
+    if choices.left_out.has(position) { continue }
     found.push(Candidate { span, party: :inquiry(position) })
   }
 

@@ -82,8 +82,8 @@ fn outcomes(books: Books, choices: Choices, window: Span, room_type: RoomType) -
     }
   }
 
-  for it in books.refused {
-    if it.room_type != room_type or choices.left_out.has(it) { continue }
+  for position, it in books.refused {
+    if it.room_type != room_type or choices.left_out.has(position) { continue }
     if from <= it.span.first <= to
         and it.span.size() >= minimum_for(books.minimums, it.span.first) {
       people.push(Person { span: it.span, room: none })
@@ -122,7 +122,7 @@ test "no allowed plan is better than the one that's found" {
 
     books = Books { calendar: thinned(edit rng, case.calendar), refused, minimums: case.minimums }
     period = span_within(edit rng, case.window, min(1 + rng.below(24), case.window.size()))
-    left_out = refused.filter(_ => rng.chance(0.15))
+    left_out = List.filled_by(refused.size, i => Size(i)).filter(_ => rng.chance(0.15))
     all = RoomType.all.map(it => outcomes(books, Choices { period, left_out }, case.window, it))
     plans = [true, false].map(closes_gaps => {
       // The types share no rooms, so the best plan for the house is the best for each of them.

@@ -16,11 +16,24 @@ fn Ticks.count(self, inquiry: Inquiry, alike: Int) -> Int {
   @unticks.count(it => it.inquiry == inquiry and it.number < alike)
 }
 
-// The unticked inquiries that are on this refused list.
-pub fn Ticks.left_out(self, refused: [Inquiry]) -> List<Inquiry> {
-  claim every it: Inquiry { copies(result, it) == @count(it, copies(refused, it)) }
+// Returns the positions on this refused list that a plan has to leave out.
+pub fn Ticks.left_out(self, refused: [Inquiry]) -> List<Size> {
+  // Of inquiries that are alike, only as many are left out as were unticked, and those come first.
+  claim every position: Size {
+    result.has(position)
+      == (refused.get(position) is some(it)
+        and copies(refused[..position], it) < @count(it, copies(refused, it)))
+  }
 
-  @unticks.filter(it => it.number < copies(refused, it.inquiry)).map(it => it.inquiry)
+  var positions = List<Size>()
+  for position, inquiry in refused {
+    if not @unticks.any(it => it.inquiry == inquiry) { continue }
+    if copies(refused[..position], inquiry) < @count(inquiry, copies(refused, inquiry)) {
+      positions.push(position)
+    }
+  }
+
+  positions
 }
 
 pub fn Ticks.set(edit self, inquiry: Inquiry, is_ticked: Bool, refused: [Inquiry]) {
@@ -35,9 +48,11 @@ pub fn Ticks.set(edit self, inquiry: Inquiry, is_ticked: Bool, refused: [Inquiry
   if not is_ticked and unticked < alike { @untick_first(inquiry, unticked + 1, alike) }
 }
 
-// Renumbers the copies on this list, so that a booking from it takes a ticked one if it can.
-pub fn Ticks.book_ticked_first(edit self, refused: [Inquiry]) {
-  for inquiry in @left_out(refused) {
+// A copy that Undo brought back is the last, ticked or not, so that Redo takes it again. This puts
+// the ticked copies last instead, so that a booking takes one of those if it can.
+pub fn Ticks.put_ticked_last(edit self, refused: [Inquiry]) {
+  for position in @left_out(refused) {
+    inquiry = refused[position]
     alike = copies(refused, inquiry)
     @untick_first(inquiry, @count(inquiry, alike), alike)
   }

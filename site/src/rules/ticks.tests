@@ -18,7 +18,7 @@ test "copies of an inquiry keep their ticks through bookings and Undo" (actions:
         if listed.find(not is_ticked) is some(at) { listed[at] = is_ticked }
       }
       :book if not listed.is_empty() => {
-        ticks.book_ticked_first(refused)
+        ticks.put_ticked_last(refused)
         booked.push(listed.remove(listed.find(true) else 0))
       }
       :book => {}
@@ -27,4 +27,13 @@ test "copies of an inquiry keep their ticks through bookings and Undo" (actions:
 
     expect ticks.left_out(List.filled(listed.size, twin)).size == listed.count(it => not it)
   }
+}
+
+test "of copies that are spread along the list, it's the first that are left out" {
+  (twin, other) = (asks("n", 0, 2), asks("o", 0, 2))
+  refused = [other, twin, other, twin, twin]
+  var ticks = Ticks()
+  for inquiry in [twin, twin, other] { ticks.set(inquiry, false, refused) }
+
+  expect ticks.left_out(refused) == [0, 1, 3] and ticks.left_out(refused[1..]) == [0, 1, 2]
 }

@@ -2,7 +2,7 @@
 import time
 import worker
 import ../rules/books { Books }
-import ../rules/choices { BadPeriod, Choices, is_left_out, period_between }
+import ../rules/choices { BadPeriod, Choices, period_between }
 import ../rules/dates { date_of, nights_in_year }
 import ../rules/inquiries { Inquiry }
 import ../rules/plan_check { best_plan }
@@ -15,7 +15,6 @@ pub data Form {
   from: time.Date? = date_of(0),
   to: time.Date? = date_of(nights_in_year - 1),
   closes_gaps: Bool = true,
-  ticks: Ticks = Ticks(),
 }
 
 pub type Progress = unasked | searching | found(Plan) | too_crowded | withdrawn
@@ -24,16 +23,14 @@ pub type Progress = unasked | searching | found(Plan) | too_crowded | withdrawn
 data SearchInput { books: Books, choices: Choices }
 
 pub var form = Form {}
+var ticks = Ticks()
 var asked: SearchInput? = none
 var reached = Progress.unasked
 
 pub live bad_period: BadPeriod? = problem_with(@form)
 
-live left_out = @form.ticks.left_out(ledger.books.refused)
-
-// The unticked inquiries that are still on the refused list.
-pub live unticked =
-  ledger.refusals.filter(it => is_left_out(@left_out, ledger.books.refused, it.position))
+// The positions of the unticked inquiries, among those that are still refused.
+pub live left_out = @ticks.left_out(ledger.books.refused)
 
 live input: SearchInput? = input_for(ledger.books, @form, @left_out)
 pub live period = @input?.choices.period
@@ -73,16 +70,18 @@ pub action find() {
 pub fn reset() {
   withdraw()
   @form = Form {}
+  @ticks = Ticks()
 }
 
 pub fn set_form(next: Form) { @form = next }
 
 pub fn set_ticked(inquiry: Inquiry, is_ticked: Bool) {
-  @form.ticks.set(inquiry, is_ticked, ledger.books.refused)
+  @ticks.set(inquiry, is_ticked, ledger.books.refused)
 }
 
-// Keeps the unticked inquiries out after a booking. `refused` is the list as it was before.
-pub fn note_booking(refused: [Inquiry]) { @form.ticks.book_ticked_first(refused) }
+// Call this before a new shuffle or plan is kept. That ends Redo, so from then on a booking in any
+// tab takes a ticked inquiry before an unticked one that's just like it.
+pub fn put_ticked_last() { @ticks.put_ticked_last(ledger.books.refused) }
 
 fn withdraw() {
   find.stop()
@@ -99,7 +98,7 @@ fn problem_with(form: Form) -> BadPeriod? {
   none
 }
 
-fn input_for(books: Books, form: Form, left_out: [Inquiry]) -> SearchInput? {
+fn input_for(books: Books, form: Form, left_out: [Size]) -> SearchInput? {
   days = period_between(form.from, form.to) catch _ { return none }
   SearchInput { books, choices: Choices { period: days, closes_gaps: form.closes_gaps, left_out } }
 }

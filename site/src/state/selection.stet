@@ -123,9 +123,8 @@ pub fn clear() { choose(:nothing) }
 
 pub fn carry_out(message: Str) {
   shown = copy (@change else return)
-  refused = copy ledger.books.refused
+  planner.put_ticked_last()
   ledger.make(shown, message)
-  planner.note_booking(refused)
   clear()
 }
 

@@ -34,7 +34,7 @@ pub view PlanTab() {
     </label>
     <button>"Find the best plan"</button>
   </form>
-  if not planner.unticked.is_empty() { <LeftOut/> }
+  if not planner.left_out.is_empty() { <LeftOut/> }
   <p class="progress" class.danger={planner.bad_period is not none} role="status">{status()}</p>
   if planner.plan is not none and selection.plan is none {
     <button class="small show-plan" on.click={return_to_plan()}>"Show the plan"</button>

@@ -53,8 +53,8 @@ view StepLink(index: Size, step: Step) {
 pub view LeftOut() {
   <fieldset class="left-out-list">
     <legend>"Left out"</legend>
-    for refusal in planner.unticked key refusal.position {
-      inquiry = refusal.inquiry
+    for position in planner.left_out {
+      inquiry = ledger.books.refused[position]
       <label>
         <Tick inquiry={inquiry} is_ticked={false}/>
         <span><b>{inquiry.guest}</b>" "<small>{words.stay_dates(inquiry.span)}</small></span>
