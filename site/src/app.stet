@@ -3,6 +3,7 @@ import widgets/toasts
 import widgets/tooltips
 import ./rules/books { Books }
 import ./rules/calendar { keeps_guests, makes_moves, moves_only_departure }
+import ./rules/made_up
 import ./state/departure
 import ./state/ledger
 import ./state/replacement
@@ -41,7 +42,7 @@ claim never uses Storage.set except [ledger.replace_books, ledger.undo, ledger.r
 // Any year but the untouched first one is replaced only on a yes to a question about that very
 // year.
 claim before replacement.replace_year(next, _) {
-  Books { ..ledger.books, edition: 0 } == ledger.first_year()
+  Books { ..ledger.books, edition: 0 } == made_up.first_year()
     or any replacement.take_question() returned some(asked) {
       asked.outgoing == ledger.books and asked.incoming == next
     }

@@ -9,8 +9,7 @@ pub data Books {
   calendar: Calendar,
   refused: List<Inquiry>,
   minimums: Minimums = Minimums {},
-  // This goes up when a year with other guests or dates is put in. Without it, Undo and other tabs
-  // couldn't tell a file that has other nights from a change to a stay's nights.
+  // This tells one year from another, as years.stet explains.
   edition: Int = 0,
 }
 
@@ -32,30 +31,6 @@ pub fn Books.refusals(self) -> List<Refusal> {
     inquiry = @refused[position]
     Refusal { position, inquiry, verdict: inquiries.judge(@calendar, @minimums, inquiry) }
   })
-}
-
-// Everyone who stayed or asked, with their nights.
-fn Books.roster(self) -> List<(Text, Int, Int)> {
-  guests = @calendar.stays.map(it => (it.guest, Int(it.span.first), it.span.end))
-  inquirers = @refused.map(it => (it.guest, Int(it.span.first), it.span.end))
-  (guests + inquirers).sorted()
-}
-
-// Tells one year from another. No booking, move, minimum or change of nights alters it. The
-// arrivals are for a year that comes with no edition, as when the browser's storage is cleared.
-pub fn Books.identity(self) -> (Int, List<(Text, Int)>) {
-  (@edition, @roster().map(((guest, arrival, _)) => (guest, arrival)))
-}
-
-// Returns `incoming` as it's saved in the place of these books.
-pub fn Books.replaced_by(self, incoming: Books) -> Books {
-  claim result == Books { ..incoming, edition: result.edition }
-  claim (result.edition == @edition) == (incoming.roster() == @roster())
-
-  Books {
-    ..incoming,
-    edition: if incoming.roster() == @roster() { @edition } else { @edition + 1 },
-  }
 }
 
 // Carries out a shuffle for the refused inquiry at this position. It returns none if the shuffle

@@ -9,6 +9,9 @@ import ./inquiries { Inquiry }
 
 const requests_in_year = 680
 
+// This year was picked because it has a long shuffle to show, and a guest who blocks another.
+const first_seed = 10
+
 const surnames: List<Text> = """
   Abara Achterberg Adeyemi Alves Amundsen Aziz Bakker Banerjee Baptiste Becker Berg Bianchi Bose
   Brandt Byrne Caruso Castillo Chen Cohen Costa Cruz Dahl Demir Diallo Doyle Duarte Dubois Dunn
@@ -31,6 +34,9 @@ const weekday_weights = [1.1, 0.9, 1.0, 1.2, 2.0, 1.5, 1.1]
 const length_weights = [0.6, 5.0, 3.5, 2.5, 1.2, 0.4, 2.8]
 
 data Request { inquiry: Inquiry, made_on: Int }
+
+// The year that the page opens with.
+pub fn first_year() -> Books { year(first_seed) }
 
 pub fn year(seed: Int) -> Books {
   var rng = random.new(seed)

@@ -8,7 +8,7 @@ import ../testing/plan_cases { figures }
 import ../testing/sketch { asks, sketch }
 
 test "the first year's plans have the owner's figures" {
-  books = made_up.year(10)
+  books = made_up.first_year()
   july = Span { first: 181, end: 212 }
   expect figures(books, Choices {}) == (7445, 15245, 115)
   expect figures(books, Choices { closes_gaps: false }) == (7445, 27935, 22)
@@ -41,7 +41,7 @@ test "leaving out one of two inquiries that are alike leaves the other in" {
 }
 
 test "a search that reaches its limit gives no plan at all" {
-  books = made_up.year(10)
+  books = made_up.first_year()
   whole = best_plan(books, Choices {})
   answers = List.filled_by(12, i => best_plan(books, Choices {}, limit: 2.pow(i + 5)))
   expect answers[0] is none and answers[11] is not none

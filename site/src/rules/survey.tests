@@ -175,5 +175,6 @@ test "so do those of a made-up year" {
   set_time_limit(120s)
   minimums = each(Minimums {}, Minimums { winter: 7, spring: 2, summer: 6, autumn: 3 })
   window = Span { first: 0, end: nights_in_year }
-  expect compare(SmallCalendar { calendar: made_up.year(10).calendar, minimums, window }).size > 50
+  expect compare(SmallCalendar { calendar: made_up.first_year().calendar, minimums, window }).size
+    > 50
 }

@@ -8,15 +8,12 @@ import ../rules/changes { Change }
 import ../rules/made_up
 import ../rules/survey { Survey }
 
-// This year was picked because it has a long shuffle to show, and a guest who blocks another.
-const first_seed = 10
-
 pub const most_undo_steps = 100
 
 var history = undo.History<Books>.new(max_steps: most_undo_steps)
 
 // Undo would erase another tab's work, so a change from outside ends the history.
-live store = storage.slot("books", first_year(), on.outside_change: forget_history())
+live store = storage.slot("books", made_up.first_year(), on.outside_change: forget_history())
 
 // From a failed save until one works, the slot holds on to the unsaved books and ignores other
 // tabs, so this file watches them itself. `seen_text` is what was saved when it last looked, and
@@ -32,8 +29,6 @@ pub live losses = @findings.losses()
 pub live refusals = @books.refusals()
 pub live can_undo = @history.can_undo()
 pub live can_redo = @history.can_redo()
-
-pub fn first_year() -> Books { made_up.year(first_seed) }
 
 // Makes a change to the books, and says what was done.
 pub fn make(change: Change, message: Str) {
@@ -118,7 +113,7 @@ fn look_past_failed_save() {
 
 // Returns none if they can't be read.
 fn seen_books() -> Books? {
-  if @seen_text is some(text) { json.try_decode<Books>(text) } else { first_year() }
+  if @seen_text is some(text) { json.try_decode<Books>(text) } else { made_up.first_year() }
 }
 
 // Only the latest change has a toast, so its button never undoes a different one.

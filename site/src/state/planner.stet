@@ -48,13 +48,6 @@ task follow_input {
   if @asked != @input { withdraw() }
 }
 
-// Another tab, Undo and Redo can replace the year too, and the choices were made for the old one.
-task follow_year {
-  restart on ledger.books.identity()
-
-  reset()
-}
-
 pub action find() {
   restart if running
 

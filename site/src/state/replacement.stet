@@ -1,6 +1,7 @@
 // Puts another year in place of the one on show, and asks first if that would lose anything.
 import widgets/toasts
 import ../rules/books { Books }
+import ../rules/years
 import ./focus
 import ./ledger
 import ./planner
@@ -23,7 +24,7 @@ task withdraw_question {
 // Returns false if it has to ask. The untouched first year can always be had again, so it just
 // goes.
 pub fn offer(incoming: Books, message: Str) -> Bool {
-  if (Books { ..ledger.books, edition: 0 }) != ledger.first_year() {
+  if not years.is_untouched_first(ledger.books) {
     @question = Question { outgoing: ledger.books, incoming, message }
     return false
   }
@@ -44,7 +45,17 @@ pub fn cancel() { @question = none }
 
 fn replace_year(books: Books, message: Str) {
   selection.clear()
-  if ledger.replace_books(ledger.books.replaced_by(books), message) { planner.reset() }
+
+  // `follow_year` isn't enough here, since opening even the same file again resets the choices.
+  if ledger.replace_books(years.put_in_place(ledger.books, books), message) { planner.reset() }
   focus.clear_filter()
   focus.show_worst_month()
+}
+
+// Another tab, Undo and Redo can bring in another year without `replace_year`, and a plan's choices
+// were made for the old one.
+task follow_year {
+  restart on years.identity(ledger.books)
+
+  planner.reset()
 }

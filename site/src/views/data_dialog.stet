@@ -54,7 +54,7 @@ pub view DataDialog(on.close) {
         <Icon name={icons.dices}/>
         "Make up another year"
       </button>
-      <button on.click={offer_made_up(ledger.first_year(), "The first year is back as it was.")}>
+      <button on.click={offer_made_up(made_up.first_year(), "The first year is back as it was.")}>
         <Icon name={icons.rotate_ccw}/>
         "Start over"
       </button>
