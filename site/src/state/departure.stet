@@ -1,24 +1,18 @@
 // Asks how many nights a guest stays, and saves the answer.
-import widgets/toasts
 import ../rules/books { Books }
 import ../rules/calendar { BadNights, Stay }
 import ./ledger
+import ./questions
 
 // `position` is the stay's in these books, and may be someone else's in any others.
 pub data Question { books: Books, position: Size }
 
 pub var question: Question? = none
 
+live withdrawal =
+  questions.withdrawal(@question is not none, "the nights weren't saved", on.close: cancel())
+
 pub fn Question.stay(self) -> Stay { @books.calendar.stays[@position] }
-
-// Another tab or a toast's Undo can change the year, and the question was about the old one.
-task withdraw_question {
-  restart on ledger.books
-
-  if @question is none { return }
-  cancel()
-  toasts.show("The year has just changed, so the nights weren't saved.", kind: :warning)
-}
 
 pub fn ask(position: Size) { @question = Question { books: ledger.books, position } }
 

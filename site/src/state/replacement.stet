@@ -1,10 +1,10 @@
 // Puts another year in place of the one on show, and asks first if that would lose anything.
-import widgets/toasts
 import ../rules/books { Books }
 import ../rules/years
 import ./focus
 import ./ledger
 import ./planner
+import ./questions
 import ./selection
 
 // Whether `incoming` may take the place of `outgoing`, and what to say if it does.
@@ -12,14 +12,8 @@ pub data Question { outgoing: Books, incoming: Books, message: Text }
 
 pub var question: Question? = none
 
-// Another tab or a toast's Undo can change the year, and the question was about the old one.
-task withdraw_question {
-  restart on ledger.books
-
-  if @question is none { return }
-  cancel()
-  toasts.show("The year has just changed, so nothing was replaced.", kind: :warning)
-}
+live withdrawal =
+  questions.withdrawal(@question is not none, "nothing was replaced", on.close: cancel())
 
 // Returns false if it has to ask. The untouched first year can always be had again, so it just
 // goes.

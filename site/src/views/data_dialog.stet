@@ -9,6 +9,7 @@ import ../rules/made_up
 import ../rules/sheet
 import ../state/ledger
 import ../state/replacement
+import ./downloads
 
 pub view DataDialog(on.close) {
   var problem: Text? = none
@@ -65,7 +66,7 @@ pub view DataDialog(on.close) {
       "closure or a refused inquiry. List the stays in the order in which they were booked."
     </p>
     <uploads.DropZone class="row" on.files={for file in value { open_file(file) }}>
-      <button on.click={download()}><Icon name={icons.download}/>"Download CSV"</button>
+      <button on.click={downloads.save_year()}><Icon name={icons.download}/>"Download CSV"</button>
       <uploads.FileButton
         accept=".csv,text/csv"
         multiple={false}
@@ -112,7 +113,9 @@ pub view AskToReplace(outgoing: Books, on.replace) {
       "change in another tab, or {ledger.most_undo_steps} more changes."
     </p>
     <footer>
-      <button on.click={download()}><Icon name={icons.download}/>"Download it first"</button>
+      <button on.click={downloads.save_year()}>
+        <Icon name={icons.download}/>"Download it first"
+      </button>
       <button class="danger" on.click={agree()}>"Replace"</button>
       <button autofocus on.click={replacement.cancel()}>"Cancel"</button>
     </footer>
@@ -122,9 +125,4 @@ pub view AskToReplace(outgoing: Books, on.replace) {
 fn contents(books: Books) -> Text {
   stays = books.calendar.stays.size.with_noun("stay", "stays")
   "{stays} and {books.refused.size.with_noun("refused inquiry", "refused inquiries")}"
-}
-
-// Excel needs the byte-order mark to show accented names.
-fn download() {
-  Files.download(File(["\u{feff}{sheet.write(ledger.books)}"], "guesthouse.csv"))
 }

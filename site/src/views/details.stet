@@ -1,5 +1,4 @@
 // Says what could have been done about whatever is selected.
-import browser
 import icons { Icon }
 import ../rules/books { Refusal }
 import ../rules/calendar { Move }
@@ -11,6 +10,7 @@ import ../state/ledger
 import ../state/planner
 import ../state/selection
 import ../state/viewport
+import ./downloads
 import ./explanations
 import ./gap_list { CauseBadge }
 import ./refusal_list { OutcomeBadge }
@@ -143,13 +143,10 @@ view PlanDetails(plan: Plan) {
     </ul>
   }
   <Actions label="Keep this plan" done="The plan is kept.">
-    <button on.click={download_plan()}><Icon name={icons.download}/>"Download the plan"</button>
+    <button on.click={downloads.save_plan()}>
+      <Icon name={icons.download}/>"Download the plan"
+    </button>
   </Actions>
-}
-
-// Excel needs the byte-order mark to show accented names.
-fn download_plan() {
-  Files.download(File(["\u{feff}{steps.write(planner.steps)}"], "plan.csv"))
 }
 
 // `label` is on the button that carries out the proposal, and `done` is said afterward.
