@@ -1,7 +1,8 @@
-// A plan as it's listed, drawn and downloaded.
+// Moves and bookings as they're listed, drawn and downloaded.
 import csv
 import ./books { Books, Refusal }
 import ./calendar { Move, Stay }
+import ./changes { Change }
 import ./dates { Span }
 import ./house { Room }
 import ./inquiries { Inquiry }
@@ -26,7 +27,19 @@ fn step_for_booking(books: Books, booking: Booking) -> Step {
   }
 }
 
-// Returns the steps in order of arrival. On one day the moves come first, since they make the
+// Returns a change's steps in the order in which they're numbered. An inquiry's booking comes after
+// the moves that make space for it.
+pub fn steps_in(change: Change, books: Books) -> List<Step> {
+  if change is :follow(plan) { return steps_of(plan, books) }
+  var steps = change.moves().map(it => step_for_move(books, it))
+  if change is :admit(position, shuffle) {
+    steps.push(step_for_booking(books, Booking { position, room: shuffle.room }))
+  }
+
+  steps
+}
+
+// Returns a plan's steps in order of arrival. On one day the moves come first, since they make the
 // space.
 pub fn steps_of(plan: Plan, books: Books) -> List<Step> {
   claim result.size == plan.moves.size + plan.bookings.size

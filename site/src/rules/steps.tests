@@ -1,3 +1,4 @@
+import ./shuffle_search { Shuffle }
 import ../testing/sketch { asks, sketch }
 
 test "the download has each step in order of arrival, with a day's moves before its bookings" {
@@ -18,6 +19,14 @@ test "the download has each step in order of arrival, with a day's moves before 
     "book|Ng, Jo|2026-01-13|3||fern",
     "move|a|2026-01-16|2|fern|clover",
   ]
+}
+
+test "a shuffle's steps keep the order of its moves, with the booking last" {
+  books = Books { calendar: sketch(["..bb.aa", "......."]), refused: [asks("n", 0, 7)] }
+  moves: List<Move> = [Move { stay: 0, to: :clover }, Move { stay: 1, to: :clover }]
+  steps = steps_in(:admit(0, Shuffle { room: :fern, moves }), books)
+  expect steps.map(it => "{it.guest} {it.to.name}") == ["a clover", "b clover", "n fern"]
+  expect steps_in(:swap(moves), books) == steps[..2]
 }
 
 test "only an inquiry that arrives in the period and fits alone is passed over" {

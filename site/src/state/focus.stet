@@ -10,7 +10,7 @@ import ./viewport
 pub var filter = Filter {}
 
 // A plan is drawn whole, in all of the rooms.
-pub live calendar_filter = if selection.steps.is_empty() { @filter } else { Filter {} }
+pub live calendar_filter = if selection.is_plan_drawn { Filter {} } else { @filter }
 
 pub live losses = ledger.losses.filter(loss => @filter.shows_loss(loss))
 

@@ -8,7 +8,7 @@ import ../rules/gaps { Gap }
 import ../rules/house { RoomType }
 import ../rules/inquiries { Inquiry }
 import ../rules/plan_rules { Plan }
-import ../rules/steps { Step }
+import ../rules/steps { Step, steps_in }
 import ../rules/survey { Survey }
 import ./ledger
 import ./planner
@@ -29,7 +29,6 @@ pub live refusal: Refusal? =
 pub live gap: Gap? = ledger.findings.gaps.first_where(it => @choice == :gap(it.id()))
 pub live is_on_plan = @choice == :plan
 pub live plan: Plan? = if @is_on_plan { planner.plan } else { none }
-pub live steps: List<Step> = if @is_on_plan { planner.steps } else { [] }
 pub live room_type: RoomType? = @refusal?.inquiry.room_type else @gap?.room.room_type
 
 // What's being proposed. The list of moves, the preview and the button all go by this.
@@ -44,6 +43,11 @@ live change: Change? = if @refusal is some(refusal) and refusal.verdict is :fits
 }
 
 pub live moves: List<Move> = @change?.moves() else []
+
+// What the calendar draws, whether it's for an inquiry, a gap or a plan.
+pub live steps: List<Step> = @change.map(it => steps_in(it, ledger.books)) else []
+
+pub live is_plan_drawn = @change is some(:follow(_))
 
 // The stays of guests who are in the way, and can't be moved.
 pub live holders: List<Size> = if @refusal?.verdict is some(:held_by(stays)) { stays } else { [] }
@@ -69,6 +73,7 @@ pub live shown_findings = if @wants_preview and @proposal_findings is some(findi
 
 // A plan that comes on show has at least one of its steps in sight.
 task reveal_plan {
+  run while @is_plan_drawn
   restart on @steps
 
   first = @steps.first() else return
@@ -78,11 +83,7 @@ task reveal_plan {
 
 // Returns the place in its list of the move that's proposed for this stay.
 pub fn step_for(stay: Size) -> Size? {
-  if @is_on_plan {
-    @steps.find_where(step => step.action is :move(moved, _) and moved == stay)
-  } else {
-    @moves.find_where(move => move.stay == stay)
-  }
+  @steps.find_where(step => step.action is :move(moved, _) and moved == stay)
 }
 
 pub fn select_refusal(picked: Refusal) {

@@ -1,38 +1,27 @@
 // Draws the selected inquiry or the plan's bookings, and the moves that are proposed, over the room
 // calendar.
 import ../rules/books { Refusal }
-import ../rules/calendar { Move }
 import ../rules/dates { Span }
-import ../rules/house { Room, RoomType }
-import ../rules/steps { Step }
-import ../state/ledger
+import ../rules/house { RoomType }
 import ../state/selection
 import ./blocks { Block }
-import ./layout { Layout, Row, left, row_height }
-
-data Arrow { span: Span, from: Row, to: Room, is_newcomer: Bool = false }
+import ./layout { Layout, left, row_height }
 
 const arrow_inset = 6
 const arrow_spacing = 10
 
 pub view Proposal(rows: Layout) {
-  if selection.refusal is some(refusal) {
-    <Wanted key={refusal.position} refusal={refusal} rows={rows}/>
-  }
-  <Bookings rows={rows}/>
+  if selection.refusal is some(refusal) { <WantedNights refusal={refusal} rows={rows}/> }
+
+  // Without the key, one inquiry's block would slide into the place of the next that's selected.
+  <Bookings key={selection.refusal?.position} rows={rows}/>
   if not selection.is_previewing { <Arrows rows={rows}/> }
 }
 
-// The inquiry waits in its lane, and drops into its room in the preview.
-view Wanted(refusal: Refusal, rows: Layout) {
+// Marks the nights that were asked for. An inquiry that doesn't fit is no booking, so it's drawn
+// here, waiting in its lane.
+view WantedNights(refusal: Refusal, rows: Layout) {
   inquiry = refusal.inquiry
-  row: Row = if selection.is_previewing and refusal.verdict is :fits(shuffle) {
-    :room(shuffle.room)
-  } else {
-    :lane(inquiry.room_type, 0)
-  }
-
-  top = rows.top(row) else return
 
   <Band span={inquiry.span} room_type={inquiry.room_type} rows={rows}/>
   if refusal.verdict is :full(nights) {
@@ -41,10 +30,15 @@ view Wanted(refusal: Refusal, rows: Layout) {
       <Band span={span} room_type={inquiry.room_type} rows={rows} is_full={true}/>
     }
   }
-  <Block span={inquiry.span} top={top} class="wanted"><span>{inquiry.guest}</span></Block>
+  if refusal.verdict is not :fits(_) and rows.top(:lane(inquiry.room_type, 0)) is some(top) {
+    <Block key={refusal.position} span={inquiry.span} top={top} class="wanted">
+      <span>{inquiry.guest}</span>
+    </Block>
+  }
 }
 
-// A plan's bookings wait and drop in the same way.
+// Each booking waits in its lane, and drops into its room in the preview. Only a plan lists its
+// bookings, so only those have numbers.
 view Bookings(rows: Layout) {
   starts = layout.starting_rows(selection.steps)
 
@@ -52,7 +46,7 @@ view Bookings(rows: Layout) {
     if step.action is not :book(_) { continue }
     top = rows.top(if selection.is_previewing { :room(step.to) } else { starts[i] }) else continue
     <Block span={step.span} top={top} class="wanted" class.picked={selection.picked_step == i}>
-      <span class="step">"{i + 1}"</span>
+      if selection.is_plan_drawn { <span class="step">"{i + 1}"</span> }
       <span>{step.guest}</span>
     </Block>
   }
@@ -71,47 +65,25 @@ view Band(span: Span, room_type: RoomType, rows: Layout, is_full: Bool = false) 
   ></div>
 }
 
-fn arrow_for(move: Move) -> Arrow {
-  stay = ledger.books.calendar.stays[move.stay]
-  Arrow { span: stay.span, from: :room(stay.room), to: move.to }
-}
-
-fn newcomer_arrow(refusal: Refusal) -> List<Arrow> {
-  :fits(shuffle) = refusal.verdict else return []
-  lane = Row.lane(refusal.inquiry.room_type, 0)
-  [Arrow { span: refusal.inquiry.span, from: lane, to: shuffle.room, is_newcomer: true }]
-}
-
-fn plan_arrows(steps: [Step]) -> List<Arrow> {
-  starts = layout.starting_rows(steps)
-  List.filled_by(steps.size, i => {
-    Step { action, span, to, .. } = steps[i]
-    Arrow { span, from: starts[i], to, is_newcomer: action is :book(_) }
-  })
-}
-
 view Arrows(rows: Layout) {
-  live arrows = if selection.is_on_plan {
-    plan_arrows(selection.steps)
-  } else {
-    selection.moves.map(move => arrow_for(move)) + (selection.refusal.map(newcomer_arrow) else [])
-  }
+  steps = selection.steps
+  starts = layout.starting_rows(steps)
 
   <svg class="arrows" width={layout.year_width} height={rows.height()} aria-hidden="true">
-    for i, arrow in @arrows key i {
-      from = rows.top(arrow.from) else continue
-      to = rows.top(:room(arrow.to)) else continue
+    for i, step in steps key i {
+      from = rows.top(starts[i]) else continue
+      to = rows.top(:room(step.to)) else continue
 
       // An arrow starts at the end of its stay, clear of the name and of other arrows.
-      crowd = @arrows[..i].count(
-        other => other.span.end == arrow.span.end and other.to.room_type == arrow.to.room_type
+      crowd = steps[..i].count(
+        other => other.span.end == step.span.end and other.to.room_type == step.to.room_type
       )
-      x = left(arrow.span.end) - arrow_inset - arrow_spacing * crowd
+      x = left(step.span.end) - arrow_inset - arrow_spacing * crowd
       <Pointer
         x={x}
         from={from + row_height / 2}
         to={to + row_height / 2}
-        is_newcomer={arrow.is_newcomer}
+        is_newcomer={step.action is :book(_)}
       />
     }
   </svg>
