@@ -3,7 +3,7 @@ import ../rules/dates
 import ../rules/filters { Filter, Pick }
 import ../rules/gaps { Gap }
 import ../rules/survey { losses_in }
-import ./ledger
+import ./analysis
 import ./selection
 import ./viewport
 
@@ -12,13 +12,13 @@ pub var filter = Filter {}
 // A plan is drawn whole, in all of the rooms.
 pub live calendar_filter = if selection.is_plan_drawn { Filter {} } else { @filter }
 
-pub live losses = ledger.losses.filter(loss => @filter.shows_loss(loss))
+pub live losses = analysis.losses.filter(loss => @filter.shows_loss(loss))
 
 // A gap is in view if any of its nights is.
 pub live gaps =
-  ledger.findings.gaps.filter(gap => { losses_in(gap).any(loss => @filter.shows_loss(loss)) })
+  analysis.findings.gaps.filter(gap => { losses_in(gap).any(loss => @filter.shows_loss(loss)) })
 
-pub live refusals = ledger.refusals.filter(it => @filter.shows_inquiry(it.inquiry))
+pub live refusals = analysis.refusals.filter(it => @filter.shows_inquiry(it.inquiry))
 
 // Whatever is selected is in rooms that the calendar draws.
 tested claim if selection.room_type is some(it) { @filter.allows(:room_type(it)) }

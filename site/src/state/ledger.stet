@@ -1,4 +1,4 @@
-// The books, which are saved in the browser, and all that follows from them.
+// The books, which are saved in the browser, and the changes that can be undone.
 import json
 import storage
 import extra/undo
@@ -6,7 +6,6 @@ import widgets/toasts
 import ../rules/books { Books }
 import ../rules/changes { Change }
 import ../rules/made_up
-import ../rules/survey { Survey }
 
 pub const most_undo_steps = 100
 
@@ -24,9 +23,6 @@ live other_tabs = storage.watch("books", on.outside_change: look_past_failed_sav
 
 pub live books = @their_books else @store.value
 pub live is_unreadable = if @store.has_failed { seen_books() is none } else { @store.is_unreadable }
-pub live findings = Survey.of(@books.calendar, @books.minimums)
-pub live losses = @findings.losses()
-pub live refusals = @books.refusals()
 pub live can_undo = @history.can_undo()
 pub live can_redo = @history.can_redo()
 

@@ -10,6 +10,7 @@ import ../rules/inquiries { Inquiry }
 import ../rules/plan_rules { Plan }
 import ../rules/steps { Step, steps_in }
 import ../rules/survey { Survey }
+import ./analysis
 import ./ledger
 import ./planner
 import ./viewport
@@ -24,9 +25,9 @@ var wants_preview = false
 pub var picked_step: Size? = none
 
 pub live refusal: Refusal? =
-  ledger.refusals.first_where(it => @choice == :refusal(it.position, it.inquiry))
+  analysis.refusals.first_where(it => @choice == :refusal(it.position, it.inquiry))
 
-pub live gap: Gap? = ledger.findings.gaps.first_where(it => @choice == :gap(it.id()))
+pub live gap: Gap? = analysis.findings.gaps.first_where(it => @choice == :gap(it.id()))
 pub live is_on_plan = @choice == :plan
 pub live plan: Plan? = if @is_on_plan { planner.plan } else { none }
 pub live room_type: RoomType? = @refusal?.inquiry.room_type else @gap?.room.room_type
@@ -68,7 +69,7 @@ pub live shown_calendar = if @wants_preview and @proposal is some(books) {
 pub live shown_findings = if @wants_preview and @proposal_findings is some(findings) {
   findings
 } else {
-  ledger.findings
+  analysis.findings
 }
 
 // A plan that comes on show has at least one of its steps in sight.

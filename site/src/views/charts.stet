@@ -2,8 +2,8 @@
 import icons { Icon }
 import ../rules/filters { Bar, Chart }
 import ../rules/gaps { Cause }
+import ../state/analysis
 import ../state/focus
-import ../state/ledger
 import ./words
 
 pub view Charts() {
@@ -34,8 +34,8 @@ pub view Picks() {
 
 view BarChart(chart: Chart) {
   // Gaps between two closures are rare, so their bar is only drawn if the year has any.
-  live has_unsourced = ledger.losses.any(loss => loss.source is none)
-  live bars = focus.filter.bars(chart, ledger.losses)
+  live has_unsourced = analysis.losses.any(loss => loss.source is none)
+  live bars = focus.filter.bars(chart, analysis.losses)
     .filter(bar => @has_unsourced or bar.pick is not :source(none))
   live tallest = @bars.map(bar => bar.euros()).max() else 0
 

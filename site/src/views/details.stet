@@ -5,6 +5,7 @@ import ../rules/calendar { Move }
 import ../rules/gaps { Gap }
 import ../rules/plan_rules { Plan }
 import ../rules/steps
+import ../state/analysis
 import ../state/focus
 import ../state/ledger
 import ../state/planner
@@ -111,8 +112,8 @@ view GapDetails(gap: Gap) {
 
 view PlanDetails(plan: Plan) {
   period = planner.period else return
-  after = selection.proposal_findings?.losses() else ledger.losses
-  missed = steps.passed_over(plan, period, ledger.refusals)
+  after = selection.proposal_findings?.losses() else analysis.losses
+  missed = steps.passed_over(plan, period, analysis.refusals)
 
   <Heading
     title={if plan.is_empty() { "Nothing to change" } else { "The best plan" }}
@@ -125,7 +126,7 @@ view PlanDetails(plan: Plan) {
     <div>
       <dt>"The year's stranded money"</dt>
       <dd>
-        "{words.euros(ledger.losses.sum(it => it.euros()))} → {words.euros(after.sum(it => it.euros()))}"
+        "{words.euros(analysis.losses.sum(it => it.euros()))} → {words.euros(after.sum(it => it.euros()))}"
       </dd>
     </div>
   </dl>
@@ -163,7 +164,7 @@ view Actions(label: Str, done: Str, children: view() = view() {}) {
         "After"
       </button>
     </div>
-    <p class="effect">"The year's stranded nights: {ledger.losses.size} → {stranded}"</p>
+    <p class="effect">"The year's stranded nights: {analysis.losses.size} → {stranded}"</p>
     children()
     <button class="primary" on.click={selection.carry_out(done)}>{label}</button>
   </footer>

@@ -2,12 +2,12 @@
 import icons { Icon }
 import ../rules/filters { Bar }
 import ../rules/gaps { Cause }
+import ../state/analysis
 import ../state/focus
-import ../state/ledger
 import ./words
 
 pub view Headline() {
-  live bars = focus.filter.bars(:cause, ledger.losses)
+  live bars = focus.filter.bars(:cause, analysis.losses)
   live whole = @bars.sum(bar => bar.euros())
 
   <section class="headline" aria-label="Money stranded">
