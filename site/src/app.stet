@@ -52,7 +52,7 @@ claim never uses ledger.replace_books except [ledger.save_change, replacement.re
 claim never uses replacement.take_question except [AskToReplace]
 
 // Nothing is saved without first looking for another tab's work.
-claim before Storage.set { ledger.is_up_to_date() returned true }
+claim before Storage.set { ledger.catch_up() returned :current }
 
 type Overlay = data | about
 

@@ -413,6 +413,15 @@ test "emptying the storage to make space keeps the unsaved changes" {
   expect tab.stored(:local, "books") == sample_with(5) and not says(tab, gone)
 }
 
+test "fields that the page doesn't know are kept aside when it saves" {
+  tab = open_sample()
+  newer = sample_with(3).replace(`"edition"`, `"notes":"x","edition"`)
+  tab.store(:local, "books", newer)
+  tab.type("Spring minimum", "4 nights")
+  expect tab.stored(:local, "books") == sample_with(4)
+  expect tab.stored(:local, "books.replaced") == newer
+}
+
 test "starting over replaces a saved year that can't be read" {
   set_time_limit(120s)
   tab = open_tab("/")
@@ -465,5 +474,5 @@ test "whatever the page says it has done is saved, even if that leaves the year 
   }
 
   expect tab.stored(:local, "books") == expected and tab.stored(:local, "books.unread") == "\{"
-  expect not says(tab, unreadable)
+  expect not says(tab, unreadable) and tab.stored_keys(:local) == ["books", "books.unread"]
 }
