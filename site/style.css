@@ -122,7 +122,7 @@ main.page-width {
 }
 
 /* The notice of a failed save is at the foot of the window too, and would cover a toast. */
-body:has(#notices [role="alert"]) .toasts { --toasts-inset: auto 1rem 5.5rem auto; }
+.toasts.above-notice { --toasts-inset: auto 1rem 5.5rem auto; }
 
 @media (max-width: 1000px) {
   .workbench { grid-template: none / minmax(0, 1fr); }

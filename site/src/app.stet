@@ -1,4 +1,5 @@
 // A guesthouse's dashboard of the gaps between guests that are too short to sell.
+import notices
 import widgets/toasts
 import widgets/tooltips
 import ./rules/books { Books }
@@ -87,7 +88,7 @@ view Page() {
     if @overlay == :data { <DataDialog on.close={@overlay = none}/> }
     if @overlay == :about { <About on.close={@overlay = none}/> }
     if departure.question is some(question) { <AskForNights stay={question.stay()}/> }
-    <toasts.ToastList/>
+    <toasts.ToastList class.above-notice={not notices.all.is_empty()}/>
     <tooltips.Tooltips/>
   </div>
 }

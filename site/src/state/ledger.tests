@@ -194,6 +194,10 @@ test "the notice of a failed save doesn't cover the news that the changes are go
   wait(1s)
   news = tab.bounding_box(css(".toast", showing: gone))
   expect not news.overlaps(tab.bounding_box(css("#notices")))
+
+  // The toasts go back down once the notice has gone.
+  tab.click(css("#notices button"))
+  expect tab.bounding_box(css(".toast", showing: gone)).y > news.y + 50.0
 }
 
 test "undoing a change that couldn't be saved doesn't erase another tab's work" {
