@@ -72,9 +72,15 @@ pub fn set_ticked(inquiry: Inquiry, is_ticked: Bool) {
   @ticks.set(inquiry, is_ticked, ledger.books.refused)
 }
 
-// Call this before a new shuffle or plan is kept. That ends Redo, so from then on a booking in any
-// tab takes a ticked inquiry before an unticked one that's just like it.
-pub fn put_ticked_last() { @ticks.put_ticked_last(ledger.books.refused) }
+// Runs `keep`, which saves a shuffle or a plan. That ends Redo, so from then on a booking in any
+// tab takes a ticked inquiry before an unticked one that's just like it. The ticks change last,
+// since the plan that's being kept depends on them.
+pub fn keeping_ticks(keep: fn()) {
+  var renumbered = copy @ticks
+  renumbered.put_ticked_last(ledger.books.refused)
+  keep()
+  @ticks = renumbered
+}
 
 fn withdraw() {
   find.stop()

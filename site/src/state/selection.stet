@@ -125,8 +125,7 @@ pub fn clear() { choose(:nothing) }
 
 pub fn carry_out(message: Str) {
   shown = copy (@change else return)
-  planner.put_ticked_last()
-  ledger.make(shown, message)
+  planner.keeping_ticks(() => ledger.make(shown, message))
   clear()
 }
 
