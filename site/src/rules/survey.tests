@@ -34,8 +34,8 @@ test "each loss has its own night's price, and its gap's cause and source" {
   expect losses.map(loss => loss.euros()) == [95, 130, 130]
 }
 
-// What follows is a slow model of the README's "How it counts", which shares no code with the
-// rules.
+// What follows is a slow model of the README's "Stranded nights and their causes", which shares no
+// code with the rules.
 
 type Cell = empty | closed | guest(Size)
 type Grid = List<List<Cell>>
